@@ -1,0 +1,23 @@
+// The notebook's days, which run from midnight to midnight in the Netherlands.
+import time { Date }
+import tzdata
+import zone
+
+const home: zone.Zone = tzdata.load("Europe/Amsterdam") else panic("tzdata has this zone")
+
+// A sensor whose clock hasn't been set says that it's 1970 or 2000, so the notebook starts later.
+pub const first_date: Date = Date { year: 2010, month: 1, day: 1 }
+
+// A second is named by its Unix time.
+pub fn now() -> Int { Clock.now().seconds() }
+
+pub fn date_of(second: Int) -> Date { home.to_local(Moment.from_seconds(second)).date }
+
+pub fn start_of(date: Date) -> Int { home.start_of_day(date).seconds() }
+
+test "a day begins at Dutch midnight" {
+  date = Date { year: 2027, month: 1, day: 8 }
+  expect start_of(date) == date.start_of_day().seconds() - 3600
+  expect date_of(start_of(date)) == date
+  expect date_of(start_of(date) - 1) == date.with_day(7)
+}

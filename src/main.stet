@@ -1,0 +1,35 @@
+// notebook --port PORT [--data FOLDER]
+//
+// A notebook for a heat pump's season. README.md describes the protocols.
+import cli
+import net
+import system
+import tasks
+import server/listener
+import server/saved_state
+import ./state { database }
+import ./talk
+
+data Options is cli.Cli {
+  port: net.Port,   // the TCP port where the owner connects, on this machine only
+  data: cli.File?,  // the folder that holds the notebook (data by default)
+}
+
+fn serve(options: Options) {
+  has_listened = listener.serve(
+    "127.0.0.1",
+    options.port,
+    talk.options,
+    port => Console.line("ready on port {port}"),
+    connection => talk.handle_connection(edit connection),
+    talk.send_goodbye,
+  )
+  if not has_listened { tasks.quit(1) }
+}
+
+fn main() {
+  system.private_file_modes()  // The readings show when somebody is at home.
+  options = cli.read<Options>("notebook")
+  data: Path = options.data?.path() else "data"
+  with saved_state.Store = database.open_in(data) { database.upkeep().run(() => serve(options)) }
+}

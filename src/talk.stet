@@ -1,0 +1,68 @@
+// Handles one of the owner's connections. A request is a line, and a reply ends with an empty line.
+import error
+import net
+import time { Date }
+import server/listener
+import server/rules
+import ./calendar
+import ./requests { Request }
+import ./state { database }
+
+const max_line_size = 4_096
+
+pub const options: listener.Options = listener.Options {
+  idle_timeout: 10m,
+  request_read_timeout: 1m,
+  shutdown_timeout: 4s,
+}
+
+pub fn handle_connection(edit connection: listener.Connection) {
+  loop {
+    connection.mark_idle()
+    line = connection.read_line(max_line_size)
+    now = calendar.now()
+    request = requests.parse(line, calendar.date_of(now)) catch problem {
+      connection.send("error: {problem.message}\n\n")
+
+      // The client may be speaking another protocol, so its later lines mustn't run as commands.
+      if problem is :unknown { return }
+      continue
+    }
+
+    reply = respond(request) catch failure { store_failed(failure) }
+    connection.send("{reply}\n\n")
+  }
+}
+
+// The protocol has no message for the end of a connection.
+pub fn send_goodbye(_socket: net.Conn, _reason: listener.EndReason) {}
+
+fn store_failed(failure: error.Error) -> Text {
+  Log.line("can't answer the owner: {failure}")
+  "error: the notebook couldn't be read or saved, so try again"
+}
+
+fn respond(request: Request) -> Text {
+  match request {
+    :help => requests.help
+    :note(date, text) => add_note(date, text)
+    :forget(date) => forget_note(date)
+    :notes => list_notes()
+  }
+}
+
+fn add_note(date: Date, text: Text) -> Text {
+  is_saved = database.change(rules.no_caller(), (state, _) => state.add_note(date, text))
+  if is_saved { "ok" } else { "error: {date} has another note, so forget that first" }
+}
+
+fn forget_note(date: Date) -> Text {
+  was_there = database.change(rules.no_caller(), (state, _) => state.forget_note(date))
+  if was_there { "ok" } else { "error: {date} has no note" }
+}
+
+fn list_notes() -> Text {
+  notes = database.state().notes.all().to_list()
+  if notes.is_empty() { return "No settings change has been noted." }
+  notes.map(((date, note)) => "{date}  {note.text}").join("\n")
+}
