@@ -15,6 +15,8 @@ pub fn date_of(second: Int) -> Date { home.to_local(Moment.from_seconds(second))
 
 pub fn start_of(date: Date) -> Int { home.start_of_day(date).seconds() }
 
+pub fn clock_time(second: Int) -> Text { home.format("%F %T", Moment.from_seconds(second)) }
+
 test "a day begins at Dutch midnight" {
   date = Date { year: 2027, month: 1, day: 8 }
   expect start_of(date) == date.start_of_day().seconds() - 3600

@@ -2,7 +2,7 @@
 import time { Date }
 import ./calendar
 
-pub type Request = help | note(date: Date, text: Text) | forget(date: Date) | notes
+pub type Request = help | status | note(date: Date, text: Text) | forget(date: Date) | notes
 
 pub table BadRequest | message: Str {
   unknown            | "that isn't a command, so try help"
@@ -13,6 +13,7 @@ pub table BadRequest | message: Str {
 }
 
 pub const help: Str = """
+  status              each sensor's latest reading
   note DATE TEXT      write down what you changed in the settings that day
   forget DATE         remove that day's note
   notes               list the notes
@@ -24,10 +25,11 @@ pub fn parse(line: [u8], today: Date) -> Request fails BadRequest {
   words = text.words().list()
   match words[..] {
     [] | ["help"] => :help
+    ["status"] => :status
     ["note", date, _, ..] => :note(parse_past_date(date, today), words[2..].join(" "))
     ["forget", date] => :forget(parse_date(date, today))
     ["notes"] => :notes
-    ["help" | "note" | "forget" | "notes", ..] => fail :arguments
+    ["help" | "status" | "note" | "forget" | "notes", ..] => fail :arguments
     else => fail :unknown
   }
 }

@@ -4,8 +4,11 @@ import net
 import time { Date }
 import server/listener
 import server/rules
+import server/store
 import ./calendar
+import ./pages
 import ./requests { Request }
+import ./sensors { Sensor }
 import ./state { database }
 
 const max_line_size = 4_096
@@ -29,7 +32,7 @@ pub fn handle_connection(edit connection: listener.Connection) {
       continue
     }
 
-    reply = respond(request) catch failure { store_failed(failure) }
+    reply = respond(request, now) catch failure { store_failed(failure) }
     connection.send("{reply}\n\n")
   }
 }
@@ -42,13 +45,22 @@ fn store_failed(failure: error.Error) -> Text {
   "error: the notebook couldn't be read or saved, so try again"
 }
 
-fn respond(request: Request) -> Text {
+fn respond(request: Request, now: Int) -> Text {
   match request {
     :help => requests.help
+    :status => status(now)
     :note(date, text) => add_note(date, text)
     :forget(date) => forget_note(date)
     :notes => list_notes()
   }
+}
+
+fn status(now: Int) -> Text {
+  latest = store.read_state(database.state(), state => {
+    Sensor.all.map(sensor => (sensor, state.latest(sensor)))
+  })
+
+  pages.status(latest, now)
 }
 
 fn add_note(date: Date, text: Text) -> Text {
