@@ -1,0 +1,43 @@
+// What the heat pump did in one second, and how much heat that moved.
+import ./alignment { Measurement }
+
+pub table Mode | title: Str {
+  heating      | "room heating"
+  hot_water    | "hot water"
+  defrost      | "defrost"
+  standby      | "standby"
+}
+
+// The compressor counts as running while the heat pump draws at least this many watts.
+pub type Threshold = Int where 1 <= it <= 30_000
+
+// These two are in hundredths of a degree. Smaller differences may be the thermometers' own.
+const min_defrost_drop = 50
+const max_radiator_gap = 300
+
+// A litre of water at 45 °C holds 4,140 J a degree, so one litre a minute carries 69 W a degree.
+const watts_per_flow_and_degree = 69
+
+// In millijoules. It's negative when the water leaves the heat pump colder than it came.
+pub fn heat(measured: Measurement) -> Int {
+  rise = measured.supply_pipe - measured.return_pipe
+
+  // Hundredths times hundredths are ten-thousandths.
+  measured.flow * rise * watts_per_flow_and_degree / 10
+}
+
+// In millijoules.
+pub fn electricity(measured: Measurement) -> Int { measured.electricity * 10 }
+
+pub fn classify(measured: Measurement, threshold: Threshold) -> Mode {
+  claim if result is :defrost { heat(measured) < 0 }
+
+  if measured.electricity < threshold * 100 { return :standby }
+  if measured.flow > 0 and measured.return_pipe - measured.supply_pipe >= min_defrost_drop {
+    return :defrost
+  }
+
+  // If the radiators' pipe doesn't follow the supply, the valve is sending the water to the tank.
+  gap = (measured.supply_pipe - measured.radiator_pipe).abs()
+  if gap > max_radiator_gap { :hot_water } else { :heating }
+}
