@@ -1,12 +1,12 @@
 // Lines up sensors that report at different rates, so that each second has one value from each.
-import ./sensors { Hundredths, Sample, Second, Sensor }
+import ./sensors { Hundredths, Sample, Sensor }
 
 // One sensor's samples, oldest first.
 pub data Series { samples: List<Sample> }
   where every i in 1..samples.size { samples[i - 1].at < samples[i].at }
 
 // A sample stands until the next one or until its lifetime is over. A gap is never bridged.
-fn Series.value_at(self, second: Second, lifetime: Int) -> Hundredths? {
+fn Series.value_at(self, second: Int, lifetime: Int) -> Hundredths? {
   claim (result is not none)
     == any sample in @samples { sample.at <= second < sample.at + lifetime }
   claim if result is some(value) {
@@ -28,7 +28,7 @@ pub fn Timeline.new<E>(samples_of: fn(Sensor) -> List<Sample> fails E) -> Timeli
   Timeline { series: Sensor.all.map(sensor => Series { samples: samples_of(sensor) }) }
 }
 
-pub fn Timeline.value(self, sensor: Sensor, second: Second) -> Hundredths? {
+pub fn Timeline.value(self, sensor: Sensor, second: Int) -> Hundredths? {
   @series[Int(sensor)].value_at(second, sensor.lifetime)
 }
 
@@ -43,7 +43,7 @@ pub data Measurement {
 
 // The radiators' pipe is needed even in standby. Otherwise its failure would hide only the useful
 // seconds, and the efficiency would seem to fall.
-pub fn Timeline.measurement(self, second: Second) -> Measurement? {
+pub fn Timeline.measurement(self, second: Int) -> Measurement? {
   claim (result is not none)
     == (@value(:flow, second) is not none
       and @value(:supply_pipe, second) is not none

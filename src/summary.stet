@@ -1,0 +1,83 @@
+// Everything that the notebook knows about a stretch of time.
+import ./alignment { Timeline }
+import ./modes { Mode, Threshold }
+import ./tally { Tally }
+
+// A temperature's mean over the seconds in which it was known.
+pub data Average { seconds: Int = 0, sum: Int = 0 }
+
+fn Average.add(edit self, other: Average) {
+  @seconds += other.seconds
+  @sum += other.sum
+}
+
+// In hundredths of a degree.
+pub fn Average.mean(self) -> Int? {
+  if @seconds > 0 { @sum.mul_div(1, @seconds, :half_even) } else { none }
+}
+
+pub data Summary {
+  tally: Tally = Tally(),
+  outdoor: Average = Average {},
+  radiators: Average = Average {},  // This is only while the rooms are being heated.
+}
+
+pub fn Summary.add(edit self, other: Summary) {
+  @tally.add(other.tally)
+  @outdoor.add(other.outdoor)
+  @radiators.add(other.radiators)
+}
+
+// Covers the seconds from `from` up to `to`, which is left out.
+pub fn summarize(timeline: Timeline, from: Int, to: Int, threshold: Threshold) -> Summary {
+  require from <= to
+
+  var summary = Summary { tally: tally_seconds(timeline, from, to, threshold) }
+  for second in from..to {
+    if timeline.value(:outdoor, second) is some(outdoor) {
+      summary.outdoor.add(Average { seconds: 1, sum: outdoor })
+    }
+
+    if timeline.measurement(second) is some(measured)
+        and modes.classify(measured, threshold) is :heating {
+      summary.radiators.add(Average { seconds: 1, sum: measured.radiator_pipe })
+    }
+  }
+
+  summary
+}
+
+spec fn heat_at(timeline: Timeline, second: Int) -> Int {
+  if timeline.measurement(second) is some(measured) { modes.heat(measured) } else { 0 }
+}
+
+spec fn electricity_at(timeline: Timeline, second: Int) -> Int {
+  if timeline.measurement(second) is some(measured) { modes.electricity(measured) } else { 0 }
+}
+
+spec fn is_measured(timeline: Timeline, second: Int) -> Bool {
+  timeline.measurement(second) is not none
+}
+
+fn tally_seconds(timeline: Timeline, from: Int, to: Int, threshold: Threshold) -> Tally {
+  require from <= to
+
+  // Every second is counted once, and it's unknown exactly when it wasn't measured.
+  claim result.seconds() == to - from
+  claim result.unknown_seconds == range_list(from, to).count(at => not is_measured(timeline, at))
+
+  // Heat and electricity come from the very same seconds, which are the measured ones.
+  claim result.measured().heat == range_list(from, to).sum(at => heat_at(timeline, at))
+  claim result.measured().electricity
+    == range_list(from, to).sum(at => electricity_at(timeline, at))
+
+  var tally = Tally()
+  for second in from..to {
+    match timeline.measurement(second) {
+      some(measured) => tally.add_second(modes.classify(measured, threshold), measured)
+      none => tally.add_unknown_seconds(1)
+    }
+  }
+
+  tally
+}

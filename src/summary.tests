@@ -1,0 +1,40 @@
+import ./house
+import ./sensors
+import ./tally { Totals }
+
+fn totals(minutes: Int, heat_watts: Int, electric_watts: Int) -> Totals {
+  seconds = minutes * 60
+  Totals {
+    seconds,
+    heat: seconds * heat_watts * 1000,
+    electricity: seconds * electric_watts * 1000,
+  }
+}
+
+test "each mode gets its own seconds, and the defrost's heat is subtracted" {
+  readings = house.readings(0, [(:heating, 30), (:defrosting, 5), (:hot_water, 15), (:resting, 10)])
+  Summary { tally, outdoor, radiators, .. } = summarize(house.timeline(readings), 0, 3600, 200)
+  expect tally.in_mode(:heating) == totals(30, 3450, 1000)
+  expect tally.in_mode(:defrost) == totals(5, -3450, 500)
+  expect tally.in_mode(:hot_water) == totals(15, 3450, 1500)
+  expect tally.in_mode(:standby) == totals(10, 0, 10)
+  expect tally.rooms().efficiency() == 25.0 * 3450.0 / 32_600.0
+  expect tally.measured().efficiency() == 40.0 * 3450.0 / 55_100.0
+  expect outdoor.mean() == 500 and radiators.mean() == 4500
+}
+
+test "a sensor's silence doesn't change the efficiency" {
+  silent = each(sensors.Sensor.flow, :supply_pipe, :return_pipe, :radiator_pipe, :electricity)
+  readings = house.readings(0, [(:heating, 60)])
+    .filter(reading => reading.sensor != silent or not (600 < reading.sample.at < 1800))
+  tally = summarize(house.timeline(readings), 0, 3600, 200).tally
+  expect tally.unknown_seconds == 18 * 60
+  expect tally.measured() == totals(42, 3450, 1000)
+  expect tally.measured().efficiency() == 3.45
+}
+
+test "without readings, everything is unknown" {
+  summary = summarize(house.timeline([]), 0, 3600, 200)
+  expect summary.tally.unknown_seconds == 3600
+  expect summary.tally.measured().efficiency() is none and summary.outdoor.mean() is none
+}

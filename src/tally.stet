@@ -1,0 +1,101 @@
+// Adds seconds up by mode. Heat and electricity can only get in together, from one Measurement.
+import server/store
+import ./alignment { Measurement }
+import ./modes { Mode }
+
+// Heat and electricity are in millijoules.
+pub data Totals { seconds: Int = 0, heat: Int = 0, electricity: Int = 0 }
+
+pub fn Totals.plus(self, other: Totals) -> Totals {
+  Totals {
+    seconds: @seconds + other.seconds,
+    heat: @heat + other.heat,
+    electricity: @electricity + other.electricity,
+  }
+}
+
+// Heat delivered per unit of electricity, which is the COP.
+pub fn Totals.efficiency(self) -> F64? {
+  if @electricity > 0 { F64(@heat) / F64(@electricity) } else { none }
+}
+
+pub type Tally {
+  heating: Totals = Totals {},
+  hot_water: Totals = Totals {},
+  defrost: Totals = Totals {},
+  standby: Totals = Totals {},
+  pub readonly unknown_seconds: Int = 0,
+}
+
+pub Tally is store.Row
+
+pub fn Tally.new() -> Tally { Tally {} }
+
+pub fn Tally.in_mode(self, mode: Mode) -> Totals {
+  match mode {
+    :heating => @heating
+    :hot_water => @hot_water
+    :defrost => @defrost
+    :standby => @standby
+  }
+}
+
+// What it took to keep the rooms warm, which includes defrosting and standby.
+pub fn Tally.rooms(self) -> Totals { @heating.plus(@defrost).plus(@standby) }
+
+pub fn Tally.measured(self) -> Totals { @rooms().plus(@hot_water) }
+
+pub fn Tally.seconds(self) -> Int { @measured().seconds + @unknown_seconds }
+
+pub fn Tally.add_unknown_seconds(edit self, count: Size) { @unknown_seconds += count }
+
+pub fn Tally.add_second(edit self, mode: Mode, measured: Measurement) {
+  // The second goes to its own mode, and nowhere else.
+  claim every other: Mode {
+    @in_mode(other).seconds == (old self).in_mode(other).seconds + if other == mode { 1 } else { 0 }
+  }
+
+  claim @unknown_seconds == old @unknown_seconds
+
+  second = Totals {
+    seconds: 1,
+    heat: modes.heat(measured),
+    electricity: modes.electricity(measured),
+  }
+
+  match mode {
+    :heating => @heating = @heating.plus(second)
+    :hot_water => @hot_water = @hot_water.plus(second)
+    :defrost => @defrost = @defrost.plus(second)
+    :standby => @standby = @standby.plus(second)
+  }
+}
+
+pub fn Tally.add(edit self, other: Tally) {
+  claim every mode: Mode {
+    @in_mode(mode) == (old self).in_mode(mode).plus(other.in_mode(mode))
+  }
+
+  claim @seconds() == (old self).seconds() + other.seconds()
+
+  @heating = @heating.plus(other.heating)
+  @hot_water = @hot_water.plus(other.hot_water)
+  @defrost = @defrost.plus(other.defrost)
+  @standby = @standby.plus(other.standby)
+  @unknown_seconds += other.unknown_seconds
+}
+
+// A second of defrosting always leaves less heat and more electricity, so it can never flatter the
+// heat pump.
+pub fn defrosting_costs(before: Tally, measured: Measurement, threshold: modes.Threshold) -> Bool {
+  claim result
+
+  mode = modes.classify(measured, threshold)
+  if mode is not :defrost { return true }
+  var after = copy before
+  after.add_second(mode, measured)
+  after.rooms().heat == before.rooms().heat - modes.heat(measured).abs()
+    and after.measured().heat == before.measured().heat - modes.heat(measured).abs()
+    and after.measured().heat < before.measured().heat
+    and after.measured().electricity > before.measured().electricity
+}
