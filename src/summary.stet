@@ -1,6 +1,7 @@
 // Everything that the notebook knows about a stretch of time.
 import ./alignment { Timeline }
 import ./modes { Mode, Threshold }
+import ./restarts { Starts }
 import ./tally { Tally }
 
 // A temperature's mean over the seconds in which it was known.
@@ -18,12 +19,15 @@ pub fn Average.mean(self) -> Int? {
 
 pub data Summary {
   tally: Tally = Tally(),
+  starts: Starts = Starts {},
   outdoor: Average = Average {},
   radiators: Average = Average {},  // This is only while the rooms are being heated.
 }
 
 pub fn Summary.add(edit self, other: Summary) {
   @tally.add(other.tally)
+  @starts.all += other.starts.all
+  @starts.needless += other.starts.needless
   @outdoor.add(other.outdoor)
   @radiators.add(other.radiators)
 }
@@ -32,7 +36,11 @@ pub fn Summary.add(edit self, other: Summary) {
 pub fn summarize(timeline: Timeline, from: Int, to: Int, threshold: Threshold) -> Summary {
   require from <= to
 
-  var summary = Summary { tally: tally_seconds(timeline, from, to, threshold) }
+  var summary = Summary {
+    tally: tally_seconds(timeline, from, to, threshold),
+    starts: count_starts(timeline, from, to, threshold),
+  }
+
   for second in from..to {
     if timeline.value(:outdoor, second) is some(outdoor) {
       summary.outdoor.add(Average { seconds: 1, sum: outdoor })
@@ -45,6 +53,15 @@ pub fn summarize(timeline: Timeline, from: Int, to: Int, threshold: Threshold) -
   }
 
   summary
+}
+
+fn count_starts(timeline: Timeline, from: Int, to: Int, threshold: Threshold) -> Starts {
+  var seconds = List<Mode?>()
+  for second in from - restarts.history..to {
+    seconds.push(timeline.measurement(second).map(measured => modes.classify(measured, threshold)))
+  }
+
+  restarts.count(seconds)
 }
 
 spec fn heat_at(timeline: Timeline, second: Int) -> Int {

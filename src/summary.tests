@@ -38,3 +38,21 @@ test "without readings, everything is unknown" {
   expect summary.tally.unknown_seconds == 3600
   expect summary.tally.measured().efficiency() is none and summary.outdoor.mean() is none
 }
+
+type Minutes = Int where 1 <= it <= 20
+type Cut = Int where 0 <= it <= 3600
+
+test "two periods add up to the whole" (plan: [(house.Activity, Minutes); 6], cut: Cut) {
+  timeline = house.timeline(house.readings(0, plan.map(part => (part.0, Int(part.1)))))
+  var joined = summarize(timeline, 0, cut, 200)
+  joined.add(summarize(timeline, cut, 3600, 200))
+  expect joined == summarize(timeline, 0, 3600, 200)
+}
+
+test "a restart is counted once, wherever a period ends" {
+  timeline = house.timeline(house.readings(0, [(:heating, 10), (:resting, 14), (:heating, 10)]))
+  cut = each(600, 1439, 1440, 1441, 1619, 1620, 1621)
+  var joined = summarize(timeline, 0, cut, 200)
+  joined.add(summarize(timeline, cut, 3600, 200))
+  expect joined.starts == Starts { all: 1, needless: 1 }
+}
