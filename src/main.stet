@@ -10,6 +10,7 @@ import server/listener
 import server/saved_state
 import server/saved_state_disk
 import ./collector
+import ./history
 import ./state { database }
 import ./talk
 
@@ -28,7 +29,9 @@ fn serve(options: Options, tokens: config.Tokens) {
     port => Console.line("ready on port {port}"),
     connection => talk.handle_connection(edit connection),
     talk.send_goodbye,
-    background: () => collector.run(socket, tokens),
+    background: () => {
+      _ = tasks.all(() => collector.run(socket, tokens), () => history.keep_settled())
+    },
   )
   if not has_listened { tasks.quit(1) }
 }

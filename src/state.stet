@@ -1,8 +1,17 @@
-// What the notebook saves.
+// What the notebook saves. The readings are the record. An hour's summary only spares a report the
+// work, and is thrown away whenever something could change it.
 import time { Date }
 import server/saved_state
 import server/store
+import ./alignment { Timeline }
+import ./modes { Threshold }
+import ./restarts
 import ./sensors { Hundredths, Reading, Sample, Sensor }
+import ./summary { Summary }
+
+const hour_size = 3600
+
+type Hour = stale | settled(Summary)
 
 // What the owner changed in the heat pump's settings on one day.
 pub data Note { text: Text }
@@ -11,6 +20,9 @@ pub type State {
   pub readonly notes: store.Table<Date, Note> = store.Table(),
   // Every reading, by its sensor's name and its second.
   readings: store.Table<(Text, Int), Hundredths, store.OnDisk> = store.Table(),
+  // Every hour that a reading may affect, by its first second.
+  hours: store.Table<Int, Hour> = store.Table(),
+  pub readonly threshold: Threshold = 200,
 }
 
 pub State is store.Tables
@@ -18,22 +30,85 @@ pub State is store.Tables
 pub const database = saved_state.Database<State>.new()
 
 pub State is saved_state.Stored {
-  fn rules(_before: State, _after: State, edit _tx: saved_state.Tx) {}
+  fn rules(before: State, after: State, edit tx: saved_state.Tx) {
+    readings_are_kept = after.readings.all_old_rows(before.readings, _ => false)
+    tx.guard_rule("a saved reading is never changed or removed", readings_are_kept)
+  }
 }
 
 // ## Readings
+
+// For how many seconds a reading can affect the figures.
+fn reach(sensor: Sensor) -> Int { sensor.lifetime + restarts.history }
 
 // A sensor has one reading a second at most, and the first to arrive is kept.
 pub fn State.record(edit self, reading: Reading) {
   key: (Text, Int) = (reading.sensor.name, reading.sample.at)
   if @readings.has(key) { return }
   @readings.put(key, reading.sample.value)
+
+  for hour in hour_of(reading.sample.at)..reading.sample.at + reach(reading.sensor) by hour_size {
+    if @hours.get(hour) is not some(:stale) { @hours.put(hour, :stale) }
+  }
 }
 
 pub fn State.latest(self, sensor: Sensor) -> Sample? {
   var newest_first = @readings.all().under(sensor.name).reversed()
   row = try newest_first.next()
   Sample { at: row.key().1, value: row.value() }
+}
+
+fn State.summarize_readings(self, from: Int, to: Int) -> Summary {
+  timeline = Timeline(sensor => {
+    rows = @readings.all().from((sensor.name, from - reach(sensor))).before((sensor.name, to))
+    var samples = List<Sample>()
+    for row in rows { samples.push(Sample { at: row.key().1, value: row.value() }) }
+    samples
+  })
+
+  summary.summarize(timeline, from, to, @threshold)
+}
+
+// ## Hours
+
+fn hour_of(second: Int) -> Int { second - second.floor_mod(hour_size) }
+
+// Covers the seconds from `from` up to `to`, which is left out.
+pub fn State.summarize(self, from: Int, to: Int) -> Summary {
+  var total = Summary {}, start = from
+  while start < to {
+    end = min(hour_of(start) + hour_size, to)
+    match @hours.get(hour_of(start)) {
+      none => total.tally.add_unknown_seconds(end - start)
+      some(:settled(whole)) if end - start == hour_size => total.add(whole)
+      some(_) => total.add(@summarize_readings(start, end))
+    }
+
+    start = end
+  }
+
+  total
+}
+
+// Returns the stale hours that have ended.
+pub fn State.hours_to_settle(self, now: Int) -> List<Int> {
+  var stale = List<Int>()
+  for row in @hours.all().before(hour_of(now)) {
+    if row.value() is :stale { stale.push(row.key()) }
+  }
+
+  stale
+}
+
+pub fn State.settle(edit self, hour: Int) {
+  @hours.put(hour, :settled(@summarize_readings(hour, hour + hour_size)))
+}
+
+// It applies to the past too, since the owner can only find the right one by looking at reports.
+pub fn State.set_threshold(edit self, threshold: Threshold) {
+  if threshold == @threshold { return }
+  @threshold = threshold
+  for hour in @hours.all().keys() { @hours.put(hour, :stale) }
 }
 
 // ## Notes
