@@ -8,12 +8,20 @@ const home: zone.Zone = tzdata.load("Europe/Amsterdam") else panic("tzdata has t
 // A sensor whose clock hasn't been set says that it's 1970 or 2000, so the notebook starts later.
 pub const first_date: Date = Date { year: 2010, month: 1, day: 1 }
 
+// Both days are included.
+pub data Period { first: Date, last: Date }
+
 // A second is named by its Unix time.
 pub fn now() -> Int { Clock.now().seconds() }
 
 pub fn date_of(second: Int) -> Date { home.to_local(Moment.from_seconds(second)).date }
 
 pub fn start_of(date: Date) -> Int { home.start_of_day(date).seconds() }
+
+// Returns the first second of the next day.
+pub fn end_of(date: Date) -> Int {
+  start_of(date.plus_days(1) else panic("it's the year 10000"))
+}
 
 pub fn clock_time(second: Int) -> Text { home.format("%F %T", Moment.from_seconds(second)) }
 

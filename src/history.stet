@@ -1,8 +1,25 @@
 // Works through the saved readings a little at a time, so that new ones aren't held up.
 import tasks
 import server/rules
-import ./calendar
-import ./state { database }
+import server/store
+import ./calendar { Period }
+import ./state { State, database }
+import ./summary { Day }
+
+// Returns the period's days up to `now`, or with no period, every day since the first reading.
+pub fn days(saved: Frozen<State>, period: Period?, now: Int) -> List<Day> {
+  today = calendar.date_of(now)
+  dates = match period {
+    some(Period { first, last }) => first.through(min(last, today))
+    none => calendar.date_of(saved.first_hour() else return []).through(today)
+  }
+
+  dates.map(date => {
+    from = calendar.start_of(date)
+    to = if date == today { now } else { calendar.end_of(date) }
+    Day { date, summary: store.read_state(copy saved, state => state.summarize(from, to)) }
+  })
+}
 
 // Runs until it's canceled. Reports are right without it, but slower.
 pub fn keep_settled() {

@@ -4,6 +4,7 @@ import server/scenarios {
   checkpoint, power_loss, send_sigterm, set_disk_fault, start, udp_connect_to, move_clock, wait,
   write_bytes,
 }
+import ./house
 
 with scenarios
 
@@ -34,6 +35,91 @@ fn ask(request: Str, connection: Str = "owner") -> Text {
 fn line_of(reply: Str, label: Str) -> Text {
   line = reply.lines().first_where(line => line.starts_with(label)) else return reply
   line[label.size..].words().list().join(" ")
+}
+
+fn lines_for(start: Int, plan: [(house.Activity, Int)]) -> List<Text> {
+  house.readings(start, plan)
+    .map(reading => "{reading.sensor.name} {reading.sample.value / 100} {reading.sample.at}")
+}
+
+const morning: [(house.Activity, Int); 6] = [
+  (:heating, 60),
+  (:resting, 6),
+  (:heating, 30),
+  (:defrosting, 6),
+  (:hot_water, 30),
+  (:resting, 11),
+]
+
+// By hand: 3.45 kW × (1.5 + 0.5 - 0.1) h = 6.555 kWh of heat, for 2.303 kWh of electricity.
+const morning_report: Str = """
+  2027-01-15 to 2027-01-15
+  mode          hours  heat kWh  electricity kWh
+  room heating    1.5      5.18             1.50
+  hot water       0.5      1.73             0.75
+  defrost         0.1     -0.35             0.05
+  standby         0.3      0.00             0.00
+  all measured    2.4      6.56             2.30
+  unknown         9.6
+  COP: 2.85 overall, 3.11 for the rooms, 2.30 for hot water
+  Starts: 1, of which 1 needless
+  Mean °C: 5.0 outdoors, 45.0 to the radiators
+  """
+
+test "the report is the same before and after its hours are settled, and after a power failure" {
+  with_server(() => {
+    expect ask(each("report", "days")) == "There are no readings yet."
+    expect send(lines_for(noon - 4 * 3600, morning).join("\n")) == "ok 858"
+    expect ask("report") == morning_report
+
+    wait(90s)
+    expect ask("report today 2027-04-30") == morning_report
+
+    power_loss()
+    start([])
+    expect ask("report today", "later") == morning_report
+  })
+}
+
+test "boards that send at once, as the hours are settled and the owner reads, lose nothing" {
+  with_server(() => {
+    parts = lines_for(noon - 4 * 3600, morning).chunks(300).map(lines => lines.join("\n"))
+    expect send(parts[1]) == "ok 300"
+    wait(Duration.from_ms((noon + 60) * 1000 - checkpoint().at))
+    _ = simulate(only: [], () => tasks.map_index(4, i => {
+      if i < parts.size { send(parts[i], "board-{i}") } else { ask("report") }
+    }))
+
+    expect ask("report") == morning_report
+  })
+}
+
+test "a new threshold changes the past, and shows in the status" {
+  with_server(() => {
+    expect send(lines_for(noon - 4 * 3600, morning).join("\n")) == "ok 858"
+    wait(90s)
+    expect ask("threshold 1200") == "ok"
+    expect line_of(ask("report"), "room heating") == "0.0 0.00 0.00"
+    expect ask("status").ends_with("The compressor counts as running from 1200 W.")
+  })
+}
+
+test "the days on which the clocks change have 23 and 25 hours" {
+  with_server(() => {
+    expect line_of(ask("report 2026-03-29"), "unknown") == "23.0"
+    expect line_of(ask("report 2026-10-25"), "unknown") == "25.0"
+  })
+}
+
+test "a run across midnight is split between its days" {
+  with_server(() => {
+    expect send(lines_for(noon - 13 * 3600, [(:heating, 179)]).join("\n")) == "ok 1074"
+    expect ask("days") == """
+      date        unknown h  outdoor °C  heat kWh  electricity kWh   COP  starts  needless
+      2027-01-14       23.0         5.0      3.45             1.00  3.45       0         0
+      2027-01-15       10.0         5.0      6.90             2.00  3.45       0         0
+      """
+  })
 }
 
 test "the status shows each sensor's newest reading, and whether it has gone silent" {

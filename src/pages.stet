@@ -1,24 +1,92 @@
 // Words the figures for the owner to read.
 import unicode
 import ./calendar
+import ./modes { Mode, Threshold }
 import ./sensors { Sample, Sensor }
+import ./summary { Average, Day }
+import ./tally { Totals }
 
-fn from_hundredths(value: Int, places: Int) -> Text { fixed(F64(value) / 100.0, places) }
+const no_readings: Str = "There are no readings yet."
 
 fn fixed(number: F64, places: Int) -> Text { number.round_to(places).to_fixed(places) }
 
-pub fn status(latest: [(Sensor, Sample?)], now: Int) -> Text {
+fn hours(seconds: Int) -> Text { fixed(F64(seconds) / 3600.0, 1) }
+
+fn kwh(millijoules: Int) -> Text { fixed(F64(millijoules) / 3.6e9, 2) }
+
+fn degrees(average: Average) -> Text { fixed(F64(average.mean() else return "-") / 100.0, 1) }
+
+fn cop(totals: Totals) -> Text { fixed(totals.efficiency() else return "-", 2) }
+
+// The first column has labels, and the others have numbers.
+fn figures(rows: [List<Text>]) -> Text {
+  var alignments: List<unicode.Align> = [:left]
+  alignments.grow_to(rows[0].size, :right)
+  unicode.format_table(rows, alignments).trim_end()
+}
+
+// ## Sensors
+
+pub fn status(latest: [(Sensor, Sample?)], threshold: Threshold, now: Int) -> Text {
   rows = latest.map(((sensor, sample)) => status_row(sensor, sample, now))
-  unicode.format_table(rows, [:left, :right]).trim_end()
+  listing = unicode.format_table(rows, [:left, :right]).trim_end()
+  "{listing}\nThe compressor counts as running from {threshold} W."
 }
 
 fn status_row(sensor: Sensor, latest: Sample?, now: Int) -> List<Text> {
   sample = latest else return [sensor.name, "-", sensor.unit, "never heard from"]
   [
     sensor.name,
-    from_hundredths(sample.value, 2),
+    fixed(F64(sample.value) / 100.0, 2),
     sensor.unit,
     calendar.clock_time(sample.at),
     if now - sample.at < sensor.lifetime { "ok" } else { "silent" },
   ]
+}
+
+// ## Efficiency
+
+pub fn report(days: [Day]) -> Text {
+  if days.is_empty() { return no_readings }
+  total = summary.total(days.map(day => day.summary))
+  tally = total.tally
+
+  var rows: List<List<Text>> = [["mode", "hours", "heat kWh", "electricity kWh"]]
+  for mode in Mode.all { rows.push(totals_row(mode.title, tally.in_mode(mode))) }
+  rows.push(totals_row("all measured", tally.measured()))
+  rows.push(["unknown", hours(tally.unknown_seconds)])
+
+  """
+    {days[0].date} to {days[days.size - 1].date}
+    {figures(rows)}
+    COP: {cop(tally.measured())} overall, {cop(tally.rooms())} for the rooms, {cop(tally.in_mode(:hot_water))} for hot water
+    Starts: {total.starts.all}, of which {total.starts.needless} needless
+    Mean °C: {degrees(total.outdoor)} outdoors, {degrees(total.radiators)} to the radiators
+    """
+}
+
+fn totals_row(label: Str, totals: Totals) -> List<Text> {
+  [label, hours(totals.seconds), kwh(totals.heat), kwh(totals.electricity)]
+}
+
+pub fn diary(days: [Day]) -> Text {
+  if days.is_empty() { return no_readings }
+  var rows: List<List<Text>> = [
+    ["date", "unknown h", "outdoor °C", "heat kWh", "electricity kWh", "COP", "starts", "needless"],
+  ]
+  for day in days {
+    measured = day.summary.tally.measured()
+    rows.push([
+      "{day.date}",
+      hours(day.summary.tally.unknown_seconds),
+      degrees(day.summary.outdoor),
+      kwh(measured.heat),
+      kwh(measured.electricity),
+      cop(measured),
+      "{day.summary.starts.all}",
+      "{day.summary.starts.needless}",
+    ])
+  }
+
+  figures(rows)
 }

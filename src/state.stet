@@ -73,6 +73,8 @@ fn State.summarize_readings(self, from: Int, to: Int) -> Summary {
 
 fn hour_of(second: Int) -> Int { second - second.floor_mod(hour_size) }
 
+pub fn State.first_hour(self) -> Int? { @hours.all().limit(1).keys().first() }
+
 // Covers the seconds from `from` up to `to`, which is left out.
 pub fn State.summarize(self, from: Int, to: Int) -> Summary {
   var total = Summary {}, start = from

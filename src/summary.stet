@@ -1,4 +1,5 @@
 // Everything that the notebook knows about a stretch of time.
+import time { Date }
 import ./alignment { Timeline }
 import ./modes { Mode, Threshold }
 import ./restarts { Starts }
@@ -30,6 +31,14 @@ pub fn Summary.add(edit self, other: Summary) {
   @starts.needless += other.starts.needless
   @outdoor.add(other.outdoor)
   @radiators.add(other.radiators)
+}
+
+pub data Day { date: Date, summary: Summary }
+
+pub fn total(summaries: [Summary]) -> Summary {
+  var sum = Summary {}
+  for summary in summaries { sum.add(summary) }
+  sum
 }
 
 // Covers the seconds from `from` up to `to`, which is left out.

@@ -6,10 +6,12 @@ import server/listener
 import server/rules
 import server/store
 import ./calendar
+import ./history
+import ./modes { Threshold }
 import ./pages
 import ./requests { Request }
 import ./sensors { Sensor }
-import ./state { database }
+import ./state { State, database }
 
 const max_line_size = 4_096
 
@@ -46,21 +48,28 @@ fn store_failed(failure: error.Error) -> Text {
 }
 
 fn respond(request: Request, now: Int) -> Text {
+  saved = database.state()
   match request {
     :help => requests.help
-    :status => status(now)
+    :status => status(saved, now)
+    :report(period) => pages.report(history.days(saved, period, now))
+    :days(period) => pages.diary(history.days(saved, period, now))
+    :threshold(watts) => set_threshold(watts)
     :note(date, text) => add_note(date, text)
     :forget(date) => forget_note(date)
-    :notes => list_notes()
+    :notes => list_notes(saved)
   }
 }
 
-fn status(now: Int) -> Text {
-  latest = store.read_state(database.state(), state => {
-    Sensor.all.map(sensor => (sensor, state.latest(sensor)))
-  })
+fn status(saved: Frozen<State>, now: Int) -> Text {
+  latest =
+    store.read_state(saved, state => Sensor.all.map(sensor => (sensor, state.latest(sensor))))
+  pages.status(latest, saved.threshold, now)
+}
 
-  pages.status(latest, now)
+fn set_threshold(watts: Threshold) -> Text {
+  database.change(rules.no_caller(), (state, _) => state.set_threshold(watts))
+  "ok"
 }
 
 fn add_note(date: Date, text: Text) -> Text {
@@ -73,8 +82,8 @@ fn forget_note(date: Date) -> Text {
   if was_there { "ok" } else { "error: {date} has no note" }
 }
 
-fn list_notes() -> Text {
-  notes = database.state().notes.all().to_list()
+fn list_notes(saved: State) -> Text {
+  notes = saved.notes.all().to_list()
   if notes.is_empty() { return "No settings change has been noted." }
   notes.map(((date, note)) => "{date}  {note.text}").join("\n")
 }
