@@ -3,6 +3,7 @@ import tasks
 import server/rules
 import server/store
 import ./calendar { Period }
+import ./heating_days { HeatingDay }
 import ./state { State, database }
 import ./summary { Day }
 
@@ -19,6 +20,10 @@ pub fn days(saved: Frozen<State>, period: Period?, now: Int) -> List<Day> {
     to = if date == today { now } else { calendar.end_of(date) }
     Day { date, summary: store.read_state(copy saved, state => state.summarize(from, to)) }
   })
+}
+
+pub fn usable_days(saved: Frozen<State>, period: Period?, now: Int) -> List<HeatingDay> {
+  heating_days.select(days(saved, period, now), calendar.date_of(now))
 }
 
 // Runs until it's canceled. Reports are right without it, but slower.

@@ -122,6 +122,12 @@ test "a run across midnight is split between its days" {
   })
 }
 
+test "there's no fit without heating days" {
+  with_server(() => {
+    expect ask("demand") == "No fit yet: it takes 5 heating days, and has 0."
+  })
+}
+
 test "the status shows each sensor's newest reading, and whether it has gone silent" {
   with_server(() => {
     expect send("flow 14.5\noutdoor -3.2 {noon - 600}\nsupply_pipe 85")

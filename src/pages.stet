@@ -1,6 +1,8 @@
 // Words the figures for the owner to read.
 import unicode
 import ./calendar
+import ./demand
+import ./heating_days { HeatingDay }
 import ./modes { Mode, Threshold }
 import ./sensors { Sample, Sensor }
 import ./summary { Average, Day }
@@ -89,4 +91,33 @@ pub fn diary(days: [Day]) -> Text {
   }
 
   figures(rows)
+}
+
+// ## Demand
+
+// Dutch heating systems are sized for this outdoor temperature.
+const design_degrees = -10.0
+
+pub fn heat_demand(days: [HeatingDay]) -> Text {
+  points = days.map(day => demand.Point { outdoor: day.outdoor, watts: day.demand_watts() })
+  fit = demand.fit(points) catch reason { return why_no_fit(reason) }
+  design_kw = fixed(fit.watts_at(design_degrees) / 1000.0, 1)
+  warning = if fit.coldest > design_degrees { " (colder than any day measured)" } else { "" }
+
+  """
+    Fitted to {fit.days} heating days, from {fixed(fit.coldest, 1)} to {fixed(fit.warmest, 1)} °C outdoors
+    Heat loss: {fixed(fit.watts_per_degree, 0)} W for each degree colder
+    No heating needed above: {fixed(fit.balance, 1)} °C
+    Needed at {design_degrees} °C: {design_kw} kW{warning}
+    The temperature explains {fixed(100.0 * fit.explained, 0)}% of the variation between days.
+    """
+}
+
+fn why_no_fit(reason: demand.NoFit) -> Text {
+  match reason {
+    :too_few_days(count) => "No fit yet: it takes {demand.min_days} heating days, and has {count}."
+    :same_weather =>
+      "No fit yet: it takes days that are {demand.min_spread_degrees} °C apart outdoors."
+    :no_trend => "No fit: the colder days didn't take more heat."
+  }
 }

@@ -8,6 +8,7 @@ pub type Request =
   | status
   | report(Period?)
   | days(Period?)
+  | demand(Period?)
   | threshold(Threshold)
   | note(date: Date, text: Text)
   | forget(date: Date)
@@ -27,6 +28,7 @@ pub const help: Str = """
   status              each sensor's latest reading
   report [FROM [TO]]  efficiency and restarts: ever, on one day, or from one day to another
   days [FROM [TO]]    the same, with a line for each day
+  demand [FROM TO]    how much heat the house needs, against the outdoor temperature
   note DATE TEXT      write down what you changed in the settings that day
   forget DATE         remove that day's note
   notes               list the notes
@@ -42,6 +44,7 @@ pub fn parse(line: [u8], today: Date) -> Request fails BadRequest {
     ["status"] => :status
     ["report", ..] => :report(parse_period(words[1..], today))
     ["days", ..] => :days(parse_period(words[1..], today))
+    ["demand", ..] => :demand(parse_period(words[1..], today))
     ["threshold", watts] => :threshold(parse_threshold(watts) else fail :not_watts)
     ["note", date, _, ..] => :note(parse_past_date(date, today), words[2..].join(" "))
     ["forget", date] => :forget(parse_date(date, today))

@@ -54,6 +54,7 @@ fn respond(request: Request, now: Int) -> Text {
     :status => status(saved, now)
     :report(period) => pages.report(history.days(saved, period, now))
     :days(period) => pages.diary(history.days(saved, period, now))
+    :demand(period) => pages.heat_demand(history.usable_days(saved, period, now))
     :threshold(watts) => set_threshold(watts)
     :note(date, text) => add_note(date, text)
     :forget(date) => forget_note(date)

@@ -1,0 +1,30 @@
+// Picks the days that say something about the house. Its walls store heat for hours, so only a
+// whole day's heat can be set against the weather.
+import time { Date }
+import ./summary { Day, Summary }
+
+const min_percent_known = 90
+
+// This leaves out summer, and holidays with the heating off.
+const min_heating_seconds = 3600
+
+// `outdoor` is the day's mean, in hundredths of a degree.
+pub data HeatingDay { date: Date, outdoor: Int, summary: Summary }
+
+pub fn select(days: [Day], today: Date) -> List<HeatingDay> {
+  days.filter(day => day.date < today and is_informative(day.summary)).map(day => {
+    outdoor = day.summary.outdoor.mean() else panic("most of the day's weather is known")
+    HeatingDay { date: day.date, outdoor, summary: day.summary }
+  })
+}
+
+fn is_informative(summary: Summary) -> Bool {
+  known = min(summary.tally.measured().seconds, summary.outdoor.seconds)
+  100 * known >= min_percent_known * summary.tally.seconds()
+    and summary.tally.in_mode(:heating).seconds >= min_heating_seconds
+}
+
+// The mean heat that went to the rooms, over the seconds that were measured.
+pub fn HeatingDay.demand_watts(self) -> F64 {
+  F64(@summary.tally.rooms().heat) / 1000.0 / F64(@summary.tally.measured().seconds)
+}

@@ -1,0 +1,33 @@
+import ./house
+import ./sensors { Sensor }
+
+const friday: Date = Date { year: 2027, month: 1, day: 8 }
+const saturday: Date = friday.with_day(9)
+
+fn day_of(readings: [sensors.Reading]) -> Day {
+  Day { date: friday, summary: summary.summarize(house.timeline(readings), 0, 86_400, 200) }
+}
+
+test "demand leaves out hot water and subtracts defrosts, once the day is over" {
+  day = day_of(
+    house.readings(0, [(:heating, 780), (:defrosting, 60), (:hot_water, 600)], outdoor: -2)
+  )
+  expect select([day], friday).is_empty()
+  expect select([day], saturday).map(each => (each.outdoor, each.demand_watts()))
+    == [(-200, 1725.0)]
+}
+
+test "a day counts if a tenth at most is missing, and the gap doesn't lower its demand" {
+  silent = each(Sensor.electricity, :outdoor)
+  gap = each(8640, 8700)
+  readings = house.readings(0, [(:heating, 1440)])
+    .filter(reading => reading.sensor != silent or reading.sample.at >= gap)
+  demands = select([day_of(readings)], saturday).map(day => day.demand_watts())
+  if gap == 8640 { expect demands == [3450.0] } else { expect demands.is_empty() }
+}
+
+test "a day counts if the rooms were heated for an hour" {
+  minutes = each(0, 59, 60)
+  day = day_of(house.readings(0, [(:heating, minutes), (:hot_water, 60), (:resting, 1380)]))
+  expect select([day], saturday).is_empty() == (minutes < 60)
+}
