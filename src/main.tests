@@ -128,6 +128,15 @@ test "there's no fit without heating days" {
   })
 }
 
+test "there's no comparison without a note, or without similar days" {
+  with_server(() => {
+    expect ask("compare") == "No settings change has been noted."
+    expect ask("note yesterday lower") == "ok"
+    expect ask("compare")
+      == "== 2027-01-14  lower\nNo heating days before and after it had similar weather."
+  })
+}
+
 test "the status shows each sensor's newest reading, and whether it has gone silent" {
   with_server(() => {
     expect send("flow 14.5\noutdoor -3.2 {noon - 600}\nsupply_pipe 85")

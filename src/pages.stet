@@ -1,11 +1,12 @@
 // Words the figures for the owner to read.
 import unicode
 import ./calendar
+import ./comparison { Comparison }
 import ./demand
 import ./heating_days { HeatingDay }
 import ./modes { Mode, Threshold }
 import ./sensors { Sample, Sensor }
-import ./summary { Average, Day }
+import ./summary { Average, Day, Summary }
 import ./tally { Totals }
 
 const no_readings: Str = "There are no readings yet."
@@ -120,4 +121,41 @@ fn why_no_fit(reason: demand.NoFit) -> Text {
       "No fit yet: it takes days that are {demand.min_spread_degrees} °C apart outdoors."
     :no_trend => "No fit: the colder days didn't take more heat."
   }
+}
+
+// ## Settings
+
+pub fn before_and_after(compared: Comparison) -> Text {
+  days = compared.pairs
+  if days == 0 {
+    return "No heating days before and after it had similar weather."
+  }
+
+  rows: List<List<Text>> = [
+    ["{days.with_noun("pair", "pairs")} of similar days", "before", "after"],
+    sides(compared, "outdoors °C", side => degrees(side.outdoor)),
+    sides(compared, "radiators °C", side => degrees(side.radiators)),
+    sides(compared, "heat kWh a day", side => kwh(side.tally.rooms().heat / days)),
+    sides(compared, "electricity kWh a day", side => kwh(side.tally.rooms().electricity / days)),
+    sides(
+      compared,
+      "needless restarts a day",
+      side => fixed(F64(side.starts.needless) / F64(days), 1),
+    ),
+    sides(compared, "COP for the rooms", side => cop(side.tally.rooms())),
+  ]
+
+  score = "The COP rose in {compared.gains} pairs, and fell in {compared.losses}."
+  verdict: Text = match compared.verdict() {
+    :too_few_pairs => "Too early to tell: it takes {comparison.min_pairs} pairs."
+    :better => "It helped. {score}"
+    :worse => "It made things worse. {score}"
+    :unclear => "No clear difference. {score}"
+  }
+
+  "{figures(rows)}\n{verdict}"
+}
+
+fn sides(compared: Comparison, label: Str, cell: fn(Summary) -> Text) -> List<Text> {
+  [label, cell(compared.before), cell(compared.after)]
 }

@@ -9,6 +9,7 @@ pub type Request =
   | report(Period?)
   | days(Period?)
   | demand(Period?)
+  | compare
   | threshold(Threshold)
   | note(date: Date, text: Text)
   | forget(date: Date)
@@ -32,6 +33,7 @@ pub const help: Str = """
   note DATE TEXT      write down what you changed in the settings that day
   forget DATE         remove that day's note
   notes               list the notes
+  compare             before and after each noted change, in similar weather
   threshold WATTS     set the electricity use from which the compressor counts as running
   A date is 2027-01-31, today or yesterday.
   """
@@ -45,11 +47,13 @@ pub fn parse(line: [u8], today: Date) -> Request fails BadRequest {
     ["report", ..] => :report(parse_period(words[1..], today))
     ["days", ..] => :days(parse_period(words[1..], today))
     ["demand", ..] => :demand(parse_period(words[1..], today))
+    ["compare"] => :compare
     ["threshold", watts] => :threshold(parse_threshold(watts) else fail :not_watts)
     ["note", date, _, ..] => :note(parse_past_date(date, today), words[2..].join(" "))
     ["forget", date] => :forget(parse_date(date, today))
     ["notes"] => :notes
-    ["help" | "status" | "threshold" | "note" | "forget" | "notes", ..] => fail :arguments
+    ["help" | "status" | "compare" | "threshold" | "note" | "forget" | "notes", ..] =>
+      fail :arguments
     else => fail :unknown
   }
 }

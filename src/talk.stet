@@ -6,6 +6,7 @@ import server/listener
 import server/rules
 import server/store
 import ./calendar
+import ./comparison { Comparison }
 import ./history
 import ./modes { Threshold }
 import ./pages
@@ -14,6 +15,7 @@ import ./sensors { Sensor }
 import ./state { State, database }
 
 const max_line_size = 4_096
+const no_notes: Str = "No settings change has been noted."
 
 pub const options: listener.Options = listener.Options {
   idle_timeout: 10m,
@@ -55,6 +57,7 @@ fn respond(request: Request, now: Int) -> Text {
     :report(period) => pages.report(history.days(saved, period, now))
     :days(period) => pages.diary(history.days(saved, period, now))
     :demand(period) => pages.heat_demand(history.usable_days(saved, period, now))
+    :compare => compare(saved, now)
     :threshold(watts) => set_threshold(watts)
     :note(date, text) => add_note(date, text)
     :forget(date) => forget_note(date)
@@ -66,6 +69,18 @@ fn status(saved: Frozen<State>, now: Int) -> Text {
   latest =
     store.read_state(saved, state => Sensor.all.map(sensor => (sensor, state.latest(sensor))))
   pages.status(latest, saved.threshold, now)
+}
+
+fn compare(saved: Frozen<State>, now: Int) -> Text {
+  changes = saved.notes.all().keys()
+  if changes.is_empty() { return no_notes }
+  days = history.usable_days(saved, none, now)
+  sections = saved.notes.all().to_list().map(((date, note)) => {
+    compared = Comparison(comparison.pairs_around(days, changes, date))
+    "== {date}  {note.text}\n{pages.before_and_after(compared)}"
+  })
+
+  sections.join("\n")
 }
 
 fn set_threshold(watts: Threshold) -> Text {
@@ -85,6 +100,6 @@ fn forget_note(date: Date) -> Text {
 
 fn list_notes(saved: State) -> Text {
   notes = saved.notes.all().to_list()
-  if notes.is_empty() { return "No settings change has been noted." }
+  if notes.is_empty() { return no_notes }
   notes.map(((date, note)) => "{date}  {note.text}").join("\n")
 }

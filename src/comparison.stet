@@ -1,0 +1,110 @@
+// Compares the days before and after a settings change. The weather moves the efficiency more than
+// most settings do, so a day counts only if there's one like it on the other side.
+import time { Date }
+import ./heating_days { HeatingDay }
+import ./summary { Summary }
+
+// In hundredths of a degree.
+const max_gap = 100
+
+// The sign test in `verdict` can't be passed with fewer.
+pub const min_pairs = 5
+
+// One degree outdoors moves the efficiency by up to about 3%, so less may still be the weather.
+const min_gain = 1.03
+
+pub data Pair { before: HeatingDay, after: HeatingDay }
+
+// Pairs days from the two settings on either side of `change`. The day of a change has
+// some of each setting, so it's left out.
+pub fn pairs_around(days: [HeatingDay], changes: [Date], change: Date) -> List<Pair> {
+  // The two days' mean outdoor temperatures are at most one degree apart.
+  claim every pair in result { -100 <= pair.before.outdoor - pair.after.outdoor <= 100 }
+  claim every pair in result { days.has(pair.before) and days.has(pair.after) }
+
+  // No other change can take the credit or the blame.
+  claim every pair in result { pair.before.date < change < pair.after.date }
+  claim every pair in result {
+    every other in changes {
+      if pair.before.date <= other <= pair.after.date { other == change }
+    }
+  }
+
+  before = days.filter(day => {
+    day.date < change and not changes.any(other => day.date <= other < change)
+  })
+
+  after = days.filter(day => {
+    day.date > change and not changes.any(other => change < other <= day.date)
+  })
+
+  pair_up(before, after)
+}
+
+spec fn is_candidate(before: [HeatingDay], after: [HeatingDay], i: Int, j: Int) -> Bool {
+  0 <= i < before.size
+    and 0 <= j < after.size
+    and -max_gap <= before[i].outdoor - after[j].outdoor <= max_gap
+}
+
+// Takes the closest pairs first, and uses each day once at most.
+fn pair_up(before: [HeatingDay], after: [HeatingDay]) -> List<Pair> {
+  claim every pair in result {
+    before.has(pair.before)
+      and after.has(pair.after)
+      and -max_gap <= pair.before.outdoor - pair.after.outdoor <= max_gap
+  }
+
+  var candidates = List<(Int, Int)>()
+  for i, earlier in before {
+    invariant every found in candidates { is_candidate(before, after, found.0, found.1) }
+
+    for j, later in after {
+      invariant every found in candidates { is_candidate(before, after, found.0, found.1) }
+
+      if (earlier.outdoor - later.outdoor).abs() <= max_gap { candidates.push((i, j)) }
+    }
+  }
+
+  candidates.sort_by(((i, j)) => (before[i].outdoor - after[j].outdoor).abs())
+
+  var pairs = List<Pair>(), used_before = Set<Int>(), used_after = Set<Int>()
+  for (i, j) in candidates {
+    if used_before.has(i) or used_after.has(j) { continue }
+    used_before.add(i)
+    used_after.add(j)
+    pairs.push(Pair { before: before[i], after: after[j] })
+  }
+
+  pairs
+}
+
+pub type Verdict = too_few_pairs | better | worse | unclear
+
+// `gains` and `losses` count the pairs in which the rooms' efficiency went up or down.
+pub data Comparison { pairs: Int, before: Summary, after: Summary, gains: Int, losses: Int }
+
+pub fn Comparison.new(pairs: [Pair]) -> Comparison {
+  Comparison {
+    pairs: pairs.size,
+    before: summary.total(pairs.map(pair => pair.before.summary)),
+    after: summary.total(pairs.map(pair => pair.after.summary)),
+    gains: pairs.count(pair => efficiency(pair.after.summary) > efficiency(pair.before.summary)),
+    losses: pairs.count(pair => efficiency(pair.after.summary) < efficiency(pair.before.summary)),
+  }
+}
+
+fn efficiency(days: Summary) -> F64 {
+  days.tally.rooms().efficiency() else panic("the compressor runs on a heating day")
+}
+
+pub fn Comparison.verdict(self) -> Verdict {
+  if @pairs < min_pairs { return :too_few_pairs }
+
+  // By luck, one side seldom leads by more than twice the square root of the number of pairs.
+  lead = @gains - @losses
+  if lead * lead <= 4 * @pairs { return :unclear }
+  if lead > 0 and efficiency(@after) > efficiency(@before) * min_gain { return :better }
+  if lead < 0 and efficiency(@before) > efficiency(@after) * min_gain { return :worse }
+  :unclear
+}

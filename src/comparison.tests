@@ -1,0 +1,69 @@
+import ./alignment { Measurement }
+
+fn date(number: Int) -> Date { Date.from_day_number(20_000 + number) }
+
+// The day's only measured second gives 3,450 W of heat.
+fn day(number: Int, outdoor: Int, watts: Int = 1000) -> HeatingDay {
+  var measured = Summary {}
+  measured.tally.add_second(:heating, Measurement {
+    flow: 1000,
+    supply_pipe: 4500,
+    return_pipe: 4000,
+    radiator_pipe: 4500,
+    electricity: watts * 100,
+  })
+
+  HeatingDay { date: date(number), outdoor, summary: measured }
+}
+
+// Days are given by their outdoor temperatures, and named by their positions.
+fn paired(weather: [Int], changes: [Int], index: Size = 0) -> List<(Int, Int)> {
+  days = List.filled_by(weather.size, number => day(number, weather[number]))
+  pairs_around(days, changes.map(number => date(number)), date(changes[index])).map(pair => {
+    (time.days_between(date(0), pair.before.date), time.days_between(date(0), pair.after.date))
+  })
+}
+
+test "days are paired if they're a degree apart at most" {
+  expect paired([-50, 0, each(50, -150)], [1]) == [(0, 2)]
+  expect paired([-50, 0, each(51, -151)], [1]).is_empty()
+  expect paired([], [1]).is_empty()
+}
+
+test "the closest days are paired first, and none twice" {
+  expect paired([0, 70, 900, 0, 60, 50, 55], [3]) == [(1, 4), (0, 5)]
+  expect paired([0, 0, 0, 0], [1]) == [(0, 2)]
+}
+
+test "a comparison stops at the changes on either side" {
+  expect paired([0, 0, 0, 0, 0, 0, 0], [1, 3, 5], 1) == [(2, 4)]
+  expect paired([0, 0, 0, 0, 0, 0, 0], [3, 4], each(0, 1)).is_empty()
+}
+
+type Outdoor = Int where -300 <= it <= 300
+
+test "no day is used twice, and no two similar days are left over" (outdoors: [Outdoor; 13]) {
+  weather = outdoors.map(outdoor => Int(outdoor))
+  used = paired(weather, [6]).flat_map(((before, after)) => [before, after])
+  expect Set.of(used).size == used.size
+  for before in 0..6 {
+    for after in 7..13 {
+      expect used.has(before) or used.has(after) or (weather[before] - weather[after]).abs() > 100
+    }
+  }
+}
+
+// Each day before the change took 1,000 W.
+fn verdict_for(watts_after: [Int]) -> Verdict {
+  Comparison(watts_after.map(watts => Pair { before: day(0, 0), after: day(2, 0, watts) }))
+    .verdict()
+}
+
+expect verdict_for([]) == :too_few_pairs
+expect verdict_for([800, 800, 800, 800]) == :too_few_pairs
+expect verdict_for([960, 960, 960, 960, 960]) == :better
+expect verdict_for([1040, 1040, 1040, 1040, 1040]) == :worse
+expect verdict_for([1000, 1000, 1000, 1000, 1000]) == :unclear
+expect verdict_for([980, 980, 980, 980, 980]) == :unclear
+expect verdict_for([1020, 1020, 1020, 1020, 1020]) == :unclear
+expect verdict_for([500, 500, 500, 500, 1010]) == :unclear
