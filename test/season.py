@@ -1,0 +1,91 @@
+#!/usr/bin/env python3
+"""Plays a made-up house to the built server, and checks the reports against what really happened.
+
+It plays six weeks, or as many days as DAYS says."""
+import contextlib
+import os
+import re
+import subprocess
+import sys
+import time
+
+sys.dont_write_bytecode = True
+sys.path.insert(0, os.path.join(os.path.dirname(os.path.realpath(__file__)), "..", "demo"))
+import house as model
+from ask import ask
+
+PORT = int(os.environ["PORT"])
+TOKEN = "a-token-for-this-script"
+
+
+@contextlib.contextmanager
+def server():
+    process = subprocess.Popen(
+        [os.environ["PROGRAM"], "--sensors", f"127.0.0.1:{PORT}", "--port", str(PORT)],
+        env={**os.environ, "SENSOR_TOKEN": TOKEN},
+        stdout=subprocess.PIPE,
+    )
+    try:
+        assert process.stdout.readline().startswith(b"ready")
+        yield process
+    finally:
+        process.kill()
+        process.wait()
+
+
+def page(command):
+    began = time.monotonic()
+    reply = ask(PORT, command)
+    print(f"> {command} ({time.monotonic() - began:.2f} s)\n{reply}")
+    return reply
+
+
+def numbers(reply, label):
+    [line] = [line for line in reply.splitlines() if line.startswith(label)]
+    return [float(number) for number in re.findall(r"-?\d+(?:\.\d+)?", line[len(label):])]
+
+
+def check_near(what, found, true, margin):
+    assert abs(found - true) <= margin, f"{what} is {found}, and should be {true:.2f} ± {margin:.2f}"
+
+
+def check_report(report, house):
+    # The sensors take up to a minute to show a new mode, so a little goes to the wrong one.
+    truth = [(house.seconds, 3600), (house.heat, 1), (house.electricity, 1)]
+    for mode in ["room heating", "hot water", "defrost", "standby"]:
+        for found, (true, unit) in zip(numbers(report, mode), truth, strict=True):
+            check_near(mode, found, true[mode] / unit, 0.015 * true.total() / unit)
+
+    taken_back = house.heat["defrost"]
+    check_near("defrost", numbers(report, "defrost")[1], taken_back, 0.03 * abs(taken_back))
+    cop = house.heat.total() / house.electricity.total()
+    check_near("COP", numbers(report, "COP:")[0], cop, 0.02)
+    starts, needless = numbers(report, "Starts:")
+    check_near("starts", starts, house.starts["all"], 1)
+    check_near("needless restarts", needless, house.starts["needless"], 0.02 * needless)
+
+
+house = model.House(days=int(os.environ.get("DAYS", 42)))
+with server():
+    # These datagrams are nearly as large as UDP allows.
+    model.send(PORT, TOKEN, house.readings(), per_datagram=2200)
+    assert ask(PORT, f"note {house.change_date} down to 40") == "ok"
+
+# That server was killed, so this one has only what was saved.
+with server() as process:
+    check_report(page("report"), house)
+
+    demand = page("demand")
+    check_near("heat loss", numbers(demand, "Heat loss:")[0], model.LOSS, 0.03 * model.LOSS)
+    check_near("balance", numbers(demand, "No heating needed above:")[0], model.BALANCE, 0.5)
+    check_near("design load", numbers(demand, "Needed at -10 °C:")[0], 0.026 * model.LOSS, 0.1)
+
+    comparison = page("compare")
+    # After each start, the radiators' thermometer shows a cold pipe until its next reading.
+    for found, true in zip(numbers(comparison, "radiators °C"), [49.7, 39.7], strict=True):
+        check_near("the radiators", found, true, 0.6)
+    check_near("the weather", *numbers(comparison, "outdoors °C"), 0.3)
+    assert "It helped." in comparison
+
+    process.terminate()
+    assert process.wait(20) == 0
