@@ -6,20 +6,18 @@ pub data Series { samples: List<Sample> }
   where every i in 1..samples.size { samples[i - 1].at < samples[i].at }
 
 // A sample stands until the next one or until its lifetime is over. A gap is never bridged.
-fn Series.value_at(self, second: Int, lifetime: Int) -> Hundredths? {
+fn Series.standing_at(self, second: Int, lifetime: Int) -> Sample? {
   claim (result is not none)
     == any sample in @samples { sample.at <= second < sample.at + lifetime }
-  claim if result is some(value) {
-    any sample in @samples {
-      sample.value == value
-        and sample.at <= second < sample.at + lifetime
-        and every other in @samples { not (sample.at < other.at <= second) }
-    }
+  claim if result is some(sample) {
+    @samples.has(sample)
+      and sample.at <= second < sample.at + lifetime
+      and every other in @samples { not (sample.at < other.at <= second) }
   }
 
   taken = @samples.partition_point(sample => sample.at <= second)
   latest = try @samples[..taken].last()
-  if second - latest.at < lifetime { latest.value } else { none }
+  if second - latest.at < lifetime { latest } else { none }
 }
 
 pub type Timeline { series: List<Series> } where series.size == Sensor.all.size
@@ -28,8 +26,22 @@ pub fn Timeline.new<E>(samples_of: fn(Sensor) -> List<Sample> fails E) -> Timeli
   Timeline { series: Sensor.all.map(sensor => Series { samples: samples_of(sensor) }) }
 }
 
+fn Timeline.sample(self, sensor: Sensor, second: Int) -> Sample? {
+  @series[Int(sensor)].standing_at(second, sensor.lifetime)
+}
+
 pub fn Timeline.value(self, sensor: Sensor, second: Int) -> Hundredths? {
-  @series[Int(sensor)].value_at(second, sensor.lifetime)
+  @sample(sensor, second)?.value
+}
+
+// While the water warms up, two thermometers differ just because one has reported since the other.
+// So they're also compared as they stood at the older sample, and the smaller difference counts.
+fn Timeline.radiator_gap(self, supply: Sample, radiator: Sample) -> Int {
+  gap = (supply.value - radiator.value).abs()
+  older = min(supply.at, radiator.at)
+  supply_then = @value(:supply_pipe, older) else return gap
+  radiator_then = @value(:radiator_pipe, older) else return gap
+  min(gap, (supply_then - radiator_then).abs())
 }
 
 // All that's needed to know one second's heat, electricity and mode.
@@ -38,6 +50,7 @@ pub data Measurement {
   supply_pipe: Hundredths,
   return_pipe: Hundredths,
   radiator_pipe: Hundredths,
+  radiator_gap: Int,  // How far the radiators' pipe is from following the supply.
   electricity: Hundredths,
 }
 
@@ -51,11 +64,14 @@ pub fn Timeline.measurement(self, second: Int) -> Measurement? {
       and @value(:radiator_pipe, second) is not none
       and @value(:electricity, second) is not none)
 
+  supply = try @sample(:supply_pipe, second)
+  radiator = try @sample(:radiator_pipe, second)
   Measurement {
     flow: try @value(:flow, second),
-    supply_pipe: try @value(:supply_pipe, second),
+    supply_pipe: supply.value,
     return_pipe: try @value(:return_pipe, second),
-    radiator_pipe: try @value(:radiator_pipe, second),
+    radiator_pipe: radiator.value,
+    radiator_gap: @radiator_gap(supply, radiator),
     electricity: try @value(:electricity, second),
   }
 }

@@ -10,6 +10,7 @@ fn day(number: Int, outdoor: Int, watts: Int = 1000) -> HeatingDay {
     supply_pipe: 4500,
     return_pipe: 4000,
     radiator_pipe: 4500,
+    radiator_gap: 0,
     electricity: watts * 100,
   })
 

@@ -38,6 +38,5 @@ pub fn classify(measured: Measurement, threshold: Threshold) -> Mode {
   }
 
   // If the radiators' pipe doesn't follow the supply, the valve is sending the water to the tank.
-  gap = (measured.supply_pipe - measured.radiator_pipe).abs()
-  if gap > max_radiator_gap { :hot_water } else { :heating }
+  if measured.radiator_gap > max_radiator_gap { :hot_water } else { :heating }
 }

@@ -3,6 +3,7 @@ const steady: Measurement = Measurement {
   supply_pipe: 5000,
   return_pipe: 4500,
   radiator_pipe: 4980,
+  radiator_gap: 20,
   electricity: 150_000,
 }
 
@@ -12,14 +13,14 @@ expect heat(Measurement { ..steady, supply_pipe: 4000 }) == -5_175_000
 expect electricity(steady) == 1_500_000
 
 test "water at 50 degrees is told apart by where it goes" {
-  expect classify(Measurement { ..steady, radiator_pipe: each(4700, 5300) }, 200) == :heating
-  expect classify(Measurement { ..steady, radiator_pipe: each(4699, 5301) }, 200) == :hot_water
+  expect classify(Measurement { ..steady, radiator_gap: 300 }, 200) == :heating
+  expect classify(Measurement { ..steady, radiator_gap: 301 }, 200) == :hot_water
 }
 
 test "a defrost needs flowing water that's clearly being cooled" {
   cooling = Measurement { ..steady, supply_pipe: 4450, radiator_pipe: 4450 }
   expect classify(cooling, 200) == :defrost
-  expect classify(Measurement { ..cooling, radiator_pipe: 2000 }, 200) == :defrost
+  expect classify(Measurement { ..cooling, radiator_gap: 2450 }, 200) == :defrost
   expect classify(Measurement { ..cooling, supply_pipe: 4451 }, 200) == :heating
   expect classify(Measurement { ..cooling, flow: 0 }, 200) == :heating
 }

@@ -56,8 +56,9 @@ def check_report(report, house):
         for found, (true, unit) in zip(numbers(report, mode), truth, strict=True):
             check_near(mode, found, true[mode] / unit, 0.015 * true.total() / unit)
 
-    taken_back = house.heat["defrost"]
-    check_near("defrost", numbers(report, "defrost")[1], taken_back, 0.03 * abs(taken_back))
+    for mode in ["hot water", "defrost"]:
+        check_near(mode, numbers(report, mode)[1], house.heat[mode], 0.03 * abs(house.heat[mode]))
+
     cop = house.heat.total() / house.electricity.total()
     check_near("COP", numbers(report, "COP:")[0], cop, 0.02)
     starts, needless = numbers(report, "Starts:")
