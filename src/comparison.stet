@@ -30,14 +30,11 @@ pub fn pairs_around(days: [HeatingDay], changes: [Date], change: Date) -> List<P
     }
   }
 
-  before = days.filter(day => {
-    day.date < change and not changes.any(other => day.date <= other < change)
-  })
-
-  after = days.filter(day => {
-    day.date > change and not changes.any(other => change < other <= day.date)
-  })
-
+  previous = changes.filter(other => other < change).max()
+  next = changes.filter(other => other > change).min()
+  before =
+    days.filter(day => day.date < change and not (previous is some(date) and day.date <= date))
+  after = days.filter(day => day.date > change and not (next is some(date) and day.date >= date))
   pair_up(before, after)
 }
 
