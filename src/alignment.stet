@@ -31,6 +31,11 @@ fn Timeline.sample(self, sensor: Sensor, second: Int) -> Sample? {
 }
 
 pub fn Timeline.value(self, sensor: Sensor, second: Int) -> Hundredths? {
+  // Only this sensor's own recent reading gives it a value.
+  claim (result is not none) == any sample in @series[Int(sensor)].samples {
+    sample.at <= second < sample.at + sensor.lifetime
+  }
+
   @sample(sensor, second)?.value
 }
 

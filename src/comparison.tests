@@ -1,10 +1,11 @@
 import ./alignment { Measurement }
+import ./pages
 
 fn date(number: Int) -> Date { Date.from_day_number(20_000 + number) }
 
 // The day's only measured second gives 3,450 W of heat.
 fn day(number: Int, outdoor: Int, watts: Int = 1000) -> HeatingDay {
-  var measured = Summary {}
+  var measured = Summary { outdoor: summary.Average { seconds: 1, sum: outdoor } }
   measured.tally.add_second(:heating, Measurement {
     flow: 1000,
     supply_pipe: 4500,
@@ -68,3 +69,18 @@ expect verdict_for([1000, 1000, 1000, 1000, 1000]) == :unclear
 expect verdict_for([980, 980, 980, 980, 980]) == :unclear
 expect verdict_for([1020, 1020, 1020, 1020, 1020]) == :unclear
 expect verdict_for([500, 500, 500, 500, 1010]) == :unclear
+
+fn page_for(count: Size, watts_after: Int) -> Text {
+  pair = Pair { before: day(0, -20), after: day(2, 30, watts_after) }
+  pages.before_and_after(Comparison(List.filled(count, pair)))
+}
+
+test "the owner reads each side's own figures, and the verdict" {
+  expect page_for(5, 690).contains("outdoors °C                -0.2    0.3\n")
+  expect page_for(5, 690)
+    .ends_with("3.45   5.00\nIt helped. The COP rose in 5 pairs, and fell in 0.")
+  expect page_for(5, 1200)
+    .ends_with("It made things worse. The COP rose in 0 pairs, and fell in 5.")
+  expect page_for(5, 1000).ends_with("No clear difference. The COP rose in 0 pairs, and fell in 0.")
+  expect page_for(4, 690).ends_with("Too early to tell: it takes 5 pairs.")
+}
