@@ -57,8 +57,6 @@ fn pair_up(before: [HeatingDay], after: [HeatingDay]) -> List<Pair> {
     invariant every found in candidates { is_candidate(before, after, found.0, found.1) }
 
     for j, later in after {
-      invariant every found in candidates { is_candidate(before, after, found.0, found.1) }
-
       if (earlier.outdoor - later.outdoor).abs() <= max_gap { candidates.push((i, j)) }
     }
   }
