@@ -13,3 +13,17 @@
 4. My settings are compared only across similar outdoor temperatures.
 5. A reading that comes late, twice or out of order gives me the same figures as one that came once, on time.
 6. A reading or a note that the server has confirmed is never lost.
+
+## Other rules
+- A sensor has one reading a second at most. If two different values come for one second, the first to arrive is kept and both get `ok`, which is the one exception to rules 5 and 6. Rule 5 also needs the reading to carry its own time.
+- Values are rounded to hundredths. A time may be from 2010 until a minute ahead of the server's clock.
+- Readings are kept for good, and can't be corrected or removed.
+- The heat formula is for plain water, with no glycol and no correction for a thermometer's offset.
+- Heat that moves during standby counts, in either direction. A backup heater can't be told from the compressor.
+- A start is a running second that follows a standby second, and is counted three minutes later. It's needless only if most of the three minutes before the pause and after it were room heating (or most of a shorter run), and no second of the pause is unknown.
+- A period is cut off at the present, and its time before the first reading is unknown.
+- A fit takes five heating days that span 3 °C, and a demand that rises by at least 1 W for each degree colder.
+- A day has one note at most, and a future day has none. A comparison leaves that day out, and stops at the notes before and after it.
+- A comparison's figures for a day aren't scaled up for its unknown time, but the fit's are.
+- A verdict is about the COP for the rooms. It takes five pairs, one side winning by more than twice the square root of their number, and a difference of over 3%.
+- A line that isn't a command, or is over 4,096 bytes, closes the owner's connection.

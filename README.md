@@ -1,3 +1,93 @@
 # Heat Pump Season Notebook
 
-A collector that joins separate heat and electricity readings, to measure a home heat pump's real efficiency and learn how much warmth the house needs.
+A server that joins separate heat and electricity readings, to measure a home heat pump's real efficiency and learn how much warmth the house needs. Sensors send their readings over UDP. You note each change to the settings, and it tells you whether the change helped.
+
+## Try it
+Build it with `stet build`, and start it:
+
+    export SENSOR_TOKEN=only-for-this-demo
+    tmp/main --sensors 127.0.0.1:7300 --port 7301 --data tmp/demo &
+
+Once it says that it's ready, fill it with six weeks of a made-up row house, and ask:
+
+    demo/house.py 7300 7301
+    demo/ask.py 7301 report
+    demo/ask.py 7301 demand
+    demo/ask.py 7301 compare
+
+The last one prints this, with a date three weeks ago:
+
+    == 2026-12-18  radiators from 50 to 40 °C
+    16 pairs of similar days  before  after
+    outdoors °C                  4.2    4.2
+    radiators °C                49.5   39.6
+    heat kWh a day             51.01  50.84
+    electricity kWh a day      17.79  14.55
+    needless restarts a day     28.1   28.4
+    COP for the rooms           2.87   3.49
+    It helped. The COP rose in 16 pairs, and fell in 0.
+
+For a real house, choose a random token of 16 characters or more, a new data folder, and `--sensors 0.0.0.0:7300`. The token isn't encrypted, so keep that port on your own network.
+
+## Sensors
+| Name | Measures | Range | A reading stands for |
+|-|-|-|-|
+| `flow` | the water through the heat pump | 0 to 200 L/min | 2 minutes |
+| `supply_pipe` | the water that leaves it, before the three-way valve | -30 to 80 °C | 2 minutes |
+| `return_pipe` | the water that comes back to it | -30 to 80 °C | 2 minutes |
+| `radiator_pipe` | the pipe from that valve to the radiators | -30 to 80 °C | 2 minutes |
+| `electricity` | all that the heat pump draws | 0 to 30,000 W | 2 minutes |
+| `outdoor` | the air outside | -50 to 60 °C | 30 minutes |
+
+Each can report at its own rate, and a reading stands until the next or until its time is up. Every 10 to 30 seconds is enough to catch a defrost.
+
+A datagram has the token, and then lines of `NAME VALUE [UNIX_SECONDS]`. A reading without a time is dated when it arrives. One with a time may come late, twice or out of order, so you can load old logs too. In bash:
+
+    echo "$SENSOR_TOKEN outdoor 4.5" > /dev/udp/127.0.0.1/7300
+    demo/ask.py 7301 status
+
+| Reply | Meaning |
+|-|-|
+| `ok 3` | All three readings are on disk |
+| `ok 2 refused 1 line 3 out_of_range` | The good lines are on disk, and it names the first bad one. The other reasons are `malformed`, `unknown_sensor`, `too_early` and `in_the_future` |
+| `retry` | Saving failed, so send it again |
+| nothing | The token is wrong, or a datagram was lost |
+
+## Commands
+Connect to `--port` from the same machine, which needs no sign-in. A command is one line, and its reply ends with an empty line. A date is `2027-01-31`, `today` or `yesterday`, in Dutch time.
+
+    status              each sensor's latest reading
+    report [FROM [TO]]  efficiency and restarts: ever, on one day, or from one day to another
+    days [FROM [TO]]    the same, with a line for each day
+    demand [FROM TO]    how much heat the house needs, against the outdoor temperature
+    note DATE TEXT      write down what you changed in the settings that day
+    forget DATE         remove that day's note
+    notes               list the notes
+    compare             before and after each noted change, in similar weather
+    threshold WATTS     set the electricity use from which the compressor counts as running
+
+## What the figures mean
+Heat is flow × (supply − return) × 4.14 kJ for each litre and degree. The COP is heat delivered per unit of electricity, and the COP "for the rooms" covers everything but hot water. Each second gets the first of these that fits:
+
+1. **Unknown,** if any sensor but `outdoor` has no reading that stands.
+2. **Standby,** if it draws less than the threshold. That's 200 W until you change it, and a change applies to the past too.
+3. **Defrost,** if water flows, and leaves at least 0.5 °C colder than it came.
+4. **Hot water,** if the radiators' pipe is more than 3 °C from the supply.
+5. **Room heating.**
+
+A restart is *needless* if the compressor rested for under 15 minutes between two spells of room heating.
+
+`demand` and `compare` use *heating days*: finished days with at least an hour of room heating, on which the mode and the outdoor temperature were each known 90% of the time. `compare` pairs days from before and after a change whose mean outdoor temperatures are at most 1 °C apart, closest first, and ignores the rest.
+
+## What's proved, and what's tested
+Proved, of the functions that do the sums:
+- A sensor has a value in a second exactly when one of its readings still stands, and a second is measured exactly when all five indoor sensors have one.
+- Heat and electricity are added up over the same seconds, which are the measured ones.
+- Every second is counted once, in one mode or as unknown.
+- A second of defrosting lowers the heat, overall and for the rooms, by the heat that it took back.
+- Paired days are at most 1 °C apart, and lie on either side of the change, with no other noted change on or between them.
+- There are never more needless restarts than starts.
+
+Checked at run time, on every save: a saved reading is never changed or removed.
+
+The rest is only tested. That includes the heat formula, the choice of mode, which restarts are needless, the days' mean temperatures, the fit, the verdict, that similar days do get paired and none twice, and the way from saved readings through hourly summaries to a printed report. So is that late or repeated readings give the same figures, and that what's confirmed survives a crash, a power failure or a full disk. test/season.py checks the built server against the made-up house's true figures. It hasn't been tried on a real heat pump.

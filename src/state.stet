@@ -11,6 +11,7 @@ import ./summary { Summary }
 
 const hour_size = 3600
 
+// A release that changes how hours are summarized has to make the saved ones stale.
 type Hour = stale | settled(Summary)
 
 // What the owner changed in the heat pump's settings on one day.
