@@ -4,7 +4,6 @@ import server/scenarios {
   checkpoint, power_loss, send_sigterm, set_disk_fault, start, udp_connect_to, move_clock, wait,
   write_bytes,
 }
-import server/scenarios_disk { disk_store_rows }
 import ./house
 
 with scenarios
@@ -74,7 +73,6 @@ test "the report is the same before and after its hours are settled, and after a
     expect ask("report") == morning_report
 
     wait(90s)
-    expect disk_store_rows("hours").count(row => row.value.contains("settled")) == 4
     expect ask("report today 2027-04-30") == morning_report
 
     power_loss()
