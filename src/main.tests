@@ -94,6 +94,22 @@ test "boards that send at once, as the hours are settled and the owner reads, lo
   })
 }
 
+// This is short enough to be run in many more orders.
+test "a heat meter and an electricity meter that send at once are joined" {
+  with_server(() => {
+    at = noon - 120
+    meters = [
+      "flow 10 {at}\nsupply_pipe 45 {at}\nreturn_pipe 40 {at}\nradiator_pipe 45 {at}",
+      "electricity 1000 {at}",
+      "electricity 1000 {at}",
+    ]
+
+    replies = simulate(only: [], () => tasks.map_index(3, i => send(meters[i], "meter-{i}")))
+    expect replies == ["ok 4", "ok 1", "ok 1"]
+    expect line_of(ask("report"), "COP:") == "3.45 overall, 3.45 for the rooms, - for hot water"
+  })
+}
+
 test "a new threshold changes the past, and shows in the status" {
   with_server(() => {
     expect send(lines_for(noon - 4 * 3600, morning).join("\n")) == "ok 858"
