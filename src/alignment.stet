@@ -49,6 +49,16 @@ fn Timeline.radiator_gap(self, supply: Sample, radiator: Sample) -> Int {
   min(gap, (supply_then - radiator_then).abs())
 }
 
+// For how many seconds a sample can affect what's measured. `radiator_gap` looks at the sample that
+// stood when the other pipe's was taken, which may itself be nearly a lifetime old.
+pub fn influence(sensor: Sensor) -> Int {
+  if sensor is :supply_pipe | :radiator_pipe {
+    Sensor.supply_pipe.lifetime + Sensor.radiator_pipe.lifetime
+  } else {
+    sensor.lifetime
+  }
+}
+
 // All that's needed to know one second's heat, electricity and mode.
 pub data Measurement {
   flow: Hundredths,

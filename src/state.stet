@@ -11,8 +11,21 @@ import ./summary { Summary }
 
 const hour_size = 3600
 
+// An hour is settled if it has a summary, and stale otherwise.
+data Hour { summary: Summary? }
+
+const stale: Hour = Hour { summary: none }
+
 // A release that changes how hours are summarized has to make the saved ones stale.
-type Hour = stale | settled(Summary)
+Hour is store.Row {
+  version = 2
+  fn upgrade(take _old: HourV1) -> Hour { stale }
+}
+
+// These were summarized without the earliest pipe readings that could affect them.
+type HourV1 = stale | settled(Summary)
+
+HourV1 is store.Row
 
 // What the owner changed in the heat pump's settings on one day.
 pub data Note { text: Text }
@@ -40,7 +53,7 @@ pub State is saved_state.Stored {
 // ## Readings
 
 // For how many seconds a reading can affect the figures.
-fn reach(sensor: Sensor) -> Int { sensor.lifetime + restarts.history }
+fn reach(sensor: Sensor) -> Int { alignment.influence(sensor) + restarts.history }
 
 // A sensor has one reading a second at most, and the first to arrive is kept.
 pub fn State.record(edit self, reading: Reading) {
@@ -49,7 +62,7 @@ pub fn State.record(edit self, reading: Reading) {
   @readings.put(key, reading.sample.value)
 
   for hour in hour_of(reading.sample.at)..reading.sample.at + reach(reading.sensor) by hour_size {
-    if @hours.get(hour) is not some(:stale) { @hours.put(hour, :stale) }
+    if @hours.get(hour) != stale { @hours.put(hour, stale) }
   }
 }
 
@@ -83,7 +96,7 @@ pub fn State.summarize(self, from: Int, to: Int) -> Summary {
     end = min(hour_of(start) + hour_size, to)
     match @hours.get(hour_of(start)) {
       none => total.tally.add_unknown_seconds(end - start)
-      some(:settled(whole)) if end - start == hour_size => total.add(whole)
+      some(Hour { summary: some(whole) }) if end - start == hour_size => total.add(whole)
       some(_) => total.add(@summarize_readings(start, end))
     }
 
@@ -95,23 +108,23 @@ pub fn State.summarize(self, from: Int, to: Int) -> Summary {
 
 // Returns the stale hours that have ended.
 pub fn State.hours_to_settle(self, now: Int) -> List<Int> {
-  var stale = List<Int>()
+  var hours = List<Int>()
   for row in @hours.all().before(hour_of(now)) {
-    if row.value() is :stale { stale.push(row.key()) }
+    if row.value() == stale { hours.push(row.key()) }
   }
 
-  stale
+  hours
 }
 
 pub fn State.settle(edit self, hour: Int) {
-  @hours.put(hour, :settled(@summarize_readings(hour, hour + hour_size)))
+  @hours.put(hour, Hour { summary: @summarize_readings(hour, hour + hour_size) })
 }
 
 // It applies to the past too, since the owner can only find the right one by looking at reports.
 pub fn State.set_threshold(edit self, threshold: Threshold) {
   if threshold == @threshold { return }
   @threshold = threshold
-  for hour in @hours.all().keys() { @hours.put(hour, :stale) }
+  for hour in @hours.all().keys() { @hours.put(hour, stale) }
 }
 
 // ## Notes

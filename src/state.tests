@@ -54,3 +54,55 @@ test "a new threshold applies to hours that were already settled" {
   state.set_threshold(1001)
   expect state.summarize(start, start + hour_size).tally.in_mode(:standby).seconds == 3600
 }
+
+// ## The far edge of a reading's reach
+
+// A sensor that reports the same value once a minute.
+fn steady(sensor: Sensor, value: Int, from: Int, to: Int) -> List<Reading> {
+  var readings = List<Reading>()
+  for at in from..to by 60 {
+    readings.push(Reading { sensor, sample: Sample { at, value: value * 100 } })
+  }
+
+  readings
+}
+
+// Everything here is at its limit. The late reading is the last that stood beside the other pipe's,
+// and that one is the last to stand in the first second of a run. That second makes the run mostly
+// room heating, the rest is the longest that's too short, and the start is counted on the hour.
+test "a late pipe reading can make a restart needless that's counted 25 minutes later" {
+  (pipe, other) = each((Sensor.supply_pipe, Sensor.radiator_pipe), (:radiator_pipe, :supply_pipe))
+  hour = start + hour_size
+  restart = hour - 180
+  stop = restart - 899
+  run = stop - 180
+  late = Reading { sensor: pipe, sample: Sample { at: run - 238, value: 3000 } }
+  on_time = steady(:flow, 10, run, hour)
+    + steady(:return_pipe, 25, run, hour)
+    + steady(pipe, 50, run, hour)
+    + steady(other, 30, run - 119, run - 118)
+    + steady(other, 30, run + 1, run + 90)
+    + steady(other, 50, run + 90, hour)
+    + steady(:electricity, 1000, run, stop)
+    + steady(:electricity, 10, stop, restart)
+    + steady(:electricity, 1000, restart, hour)
+
+  var state = State {}
+  for reading in on_time { state.record(reading) }
+  state.settle_all()
+  expect state.summarize(hour, end).starts == restarts.Starts { all: 1, needless: 0 }
+
+  state.record(late)
+  whole = summary.summarize(house.timeline([late] + on_time), start, end, 200)
+  expect whole.starts == restarts.Starts { all: 1, needless: 1 }
+  expect state.summarize(start, end) == whole
+}
+
+test "a late outdoor reading reaches an hour in which it stands for one second" {
+  hour = start + hour_size
+  var state = State {}
+  for reading in steady(:flow, 10, hour, hour + 1) { state.record(reading) }
+  state.settle_all()
+  state.record(Reading { sensor: :outdoor, sample: Sample { at: hour - 1799, value: -250 } })
+  expect state.summarize(hour, end).outdoor == summary.Average { seconds: 1, sum: -250 }
+}
