@@ -5,6 +5,7 @@ import server/scenarios {
   write_bytes,
 }
 import ./house
+import ./sensors { Reading }
 
 with scenarios
 
@@ -38,8 +39,22 @@ fn line_of(reply: Str, label: Str) -> Text {
 }
 
 fn lines_for(start: Int, plan: [(house.Activity, Int)]) -> List<Text> {
-  house.readings(start, plan)
-    .map(reading => "{reading.sensor.name} {reading.sample.value / 100} {reading.sample.at}")
+  house.readings(start, plan).map(reading => line_for(reading))
+}
+
+fn line_for(reading: Reading) -> Text {
+  "{reading.sensor.name} {reading.sample.value / 100} {reading.sample.at}"
+}
+
+// Sends a day of January 2027, with as few readings as leave no gap.
+fn send_day(day: Int, outdoor: Int, plan: [(house.Activity, Int)]) {
+  midnight = noon - 12 * 3600 + (day - 15) * 86_400
+  readings = house.readings(midnight, plan, outdoor)
+    .filter(reading => { reading.sample.at % reading.sensor.lifetime == 0 })
+
+  for part in readings.chunks(2000) {
+    expect send(part.map(reading => line_for(reading)).join("\n")) == "ok {part.size}"
+  }
 }
 
 const morning: [(house.Activity, Int); 6] = [
@@ -150,6 +165,69 @@ test "there's no comparison without a note, or without similar days" {
     expect ask("note yesterday lower") == "ok"
     expect ask("compare")
       == "== 2027-01-14  lower\nNo heating days before and after it had similar weather."
+  })
+}
+
+// It has three starts, of which one is needless. After another such day, midnight adds a fourth.
+fn winter_day(heating_hours: Int) -> List<(house.Activity, Int)> {
+  [
+    (:heating, 60),
+    (:resting, 10),
+    (:heating, (heating_hours - 1) * 60),
+    (:resting, 10),
+    (:defrosting, 60),
+    (:resting, 40),
+    (:hot_water, 120),
+    (:resting, (20 - heating_hours) * 60),
+  ]
+}
+
+// The first and last days are the most alike, but both changes lie between them. By hand, h hours
+// of heating give the rooms 3.45 × (h - 1) kWh, for h + 0.5 + 0.01 × (21 - h) kWh.
+test "each comparison stops at the other notes, and is about the rooms" {
+  set_time_limit(120s)
+  with_server(() => {
+    send_day(8, 5, winter_day(3))
+    send_day(10, 6, winter_day(11))
+    send_day(12, 5, winter_day(19))
+    expect ask("note 2027-01-11 second") == "ok"
+    expect ask("note 2027-01-09 first") == "ok"
+    expect ask("compare") == """
+      == 2027-01-09  first
+      1 pair of similar days   before  after
+      outdoors °C                 5.0    6.0
+      radiators °C               45.0   45.0
+      heat kWh a day             6.90  34.50
+      electricity kWh a day      3.68  11.60
+      needless restarts a day     1.0    1.0
+      COP for the rooms          1.88   2.97
+      Too early to tell: it takes 5 pairs.
+      == 2027-01-11  second
+      1 pair of similar days   before  after
+      outdoors °C                 6.0    5.0
+      radiators °C               45.0   45.0
+      heat kWh a day            34.50  62.10
+      electricity kWh a day     11.60  19.52
+      needless restarts a day     1.0    1.0
+      COP for the rooms          2.97   3.18
+      Too early to tell: it takes 5 pairs.
+      """
+  })
+}
+
+test "a period has its first and last days, and no others" {
+  set_time_limit(120s)
+  with_server(() => {
+    for day in 8..=11 { send_day(day, 5, winter_day(day)) }
+    period = "2027-01-09 2027-01-10"
+    expect ask("demand") == "No fit yet: it takes 5 heating days, and has 4."
+    expect ask("demand {period}") == "No fit yet: it takes 5 heating days, and has 2."
+    expect line_of(ask("report {period}"), "room heating") == "19.0 65.55 19.00"
+    expect ask("days {period}") == """
+      date        unknown h  outdoor °C  heat kWh  electricity kWh   COP  starts  needless
+      2027-01-09        0.0         5.0     34.50            12.62  2.73       4         1
+      2027-01-10        0.0         5.0     37.95            13.61  2.79       4         1
+      """
   })
 }
 
