@@ -1,4 +1,5 @@
 import ./alignment { Measurement }
+import ./house
 import ./pages
 
 fn date(number: Int) -> Date { Date.from_day_number(20_000 + number) }
@@ -83,4 +84,57 @@ test "the owner reads each side's own figures, and the verdict" {
     .ends_with("It made things worse. The COP rose in 0 pairs, and fell in 5.")
   expect page_for(5, 1000).ends_with("No clear difference. The COP rose in 0 pairs, and fell in 0.")
   expect page_for(4, 690).ends_with("Too early to tell: it takes 5 pairs.")
+}
+
+// Five pairs of days, each of which has just these minutes.
+fn compare_plans(before: [(house.Activity, Int)], after: [(house.Activity, Int)]) -> Comparison {
+  pair = Pair {
+    before: HeatingDay { date: date(0), outdoor: 500, summary: house.summarize(before) },
+    after: HeatingDay { date: date(2), outdoor: 500, summary: house.summarize(after) },
+  }
+
+  Comparison(List.filled(5, pair))
+}
+
+test "a change that only adds defrosts or standby made things worse" {
+  waste = each((house.Activity.defrosting, 1), (:resting, 60))
+  expect compare_plans([(:heating, 10)], [(:heating, 10), waste]).verdict() == :worse
+  expect compare_plans([(:heating, 10), waste], [(:heating, 10)]).verdict() == :better
+}
+
+// Its electricity alone costs 1.1%, and with the heat that it takes back, 3.3%.
+test "the heat that a defrost takes back can decide the verdict" {
+  expect compare_plans([(:heating, 45)], [(:heating, 45), (:defrosting, 1)]).verdict() == :worse
+}
+
+test "hot water has no say in the verdict" {
+  compared = compare_plans([(:heating, 10)], [(:heating, 10), (:hot_water, 60)])
+  expect (compared.verdict(), compared.gains, compared.losses) == (:unclear, 0, 0)
+}
+
+test "a comparison's figures are for one day, without hot water and less the defrosts" {
+  compared = compare_plans(
+    [(:heating, 72), (:defrosting, 12)],
+    [(:heating, 60), (:resting, 6), (:heating, 60), (:resting, 54), (:hot_water, 30)],
+  )
+  expect pages.before_and_after(compared) == """
+    5 pairs of similar days  before  after
+    outdoors °C                 5.0    5.0
+    radiators °C               45.0   45.0
+    heat kWh a day             3.45   6.90
+    electricity kWh a day      1.30   2.01
+    needless restarts a day     0.0    1.0
+    COP for the rooms          2.65   3.43
+    It helped. The COP rose in 5 pairs, and fell in 0.
+    """
+}
+
+test "a lead of exactly twice the square root may be luck" {
+  expect verdict_for(List.filled(12, 500) + List.filled(4, 1010)) == :unclear
+  expect verdict_for(List.filled(12, 500) + [1000, 1010, 1010, 1010]) == :better
+}
+
+test "there's no verdict if most pairs say one thing, and the totals another" {
+  expect verdict_for(List.filled(15, 990) + [3000]) == :unclear
+  expect verdict_for(List.filled(15, 1010) + [200]) == :unclear
 }

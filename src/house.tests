@@ -1,6 +1,7 @@
 // Makes up a heat pump's readings for the other tests.
 import ./alignment { Timeline }
 import ./sensors { Reading, Sample, Sensor }
+import ./summary { Summary }
 
 // With 10 litres a minute, each degree is 690 W.
 pub table Activity | flow: Int | supply: Int | back: Int | radiators: Int | watts: Int {
@@ -37,4 +38,9 @@ pub fn readings(start: Int, plan: [(Activity, Int)], outdoor: Int = 5) -> List<R
 
 pub fn timeline(all: [Reading]) -> Timeline {
   Timeline(sensor => all.filter(reading => reading.sensor == sensor).map(reading => reading.sample))
+}
+
+// Covers just the plan's minutes.
+pub fn summarize(plan: [(Activity, Int)]) -> Summary {
+  summary.summarize(timeline(readings(0, plan)), 0, 60 * plan.sum(part => part.1), 200)
 }
