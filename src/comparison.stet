@@ -11,7 +11,7 @@ const max_gap = 100
 pub const min_pairs = 5
 
 // One degree outdoors moves the efficiency by up to about 3%, so less may still be the weather.
-const min_gain = 1.03
+const min_gain = 0.03
 
 pub data Pair { before: HeatingDay, after: HeatingDay }
 
@@ -93,13 +93,17 @@ fn efficiency(days: Summary) -> F64 {
   days.tally.rooms().efficiency() else panic("the compressor runs on a heating day")
 }
 
+fn is_clearly_better(days: Summary, others: Summary) -> Bool {
+  efficiency(days) - efficiency(others) > min_gain * efficiency(others).abs()
+}
+
 pub fn Comparison.verdict(self) -> Verdict {
   if @pairs < min_pairs { return :too_few_pairs }
 
   // By luck, one side seldom leads by more than twice the square root of the number of pairs.
   lead = @gains - @losses
   if lead * lead <= 4 * @pairs { return :unclear }
-  if lead > 0 and efficiency(@after) > efficiency(@before) * min_gain { return :better }
-  if lead < 0 and efficiency(@before) > efficiency(@after) * min_gain { return :worse }
+  if lead > 0 and is_clearly_better(@after, @before) { return :better }
+  if lead < 0 and is_clearly_better(@before, @after) { return :worse }
   :unclear
 }

@@ -138,3 +138,10 @@ test "there's no verdict if most pairs say one thing, and the totals another" {
   expect verdict_for(List.filled(15, 990) + [3000]) == :unclear
   expect verdict_for(List.filled(15, 1010) + [200]) == :unclear
 }
+
+// With its thermometers swapped for most of a day, a heat pump seems to take more than it gives.
+test "a difference of under 3% is unclear, even if the COP is negative" {
+  plan = [(house.Activity.heating, 1), (:defrosting, 50)]
+  expect compare_plans(plan, [(:heating, 1), (:defrosting, each(49, 51))]).verdict() == :unclear
+  expect compare_plans(plan, [(:heating, 1), (:defrosting, 20)]).verdict() == :better
+}
