@@ -72,7 +72,7 @@ Heat is flow × (supply − return) × 4.14 kJ for each litre and degree. The CO
 1. **Unknown,** if any sensor but `outdoor` has no reading that stands.
 2. **Standby,** if it draws less than the threshold. That's 200 W until you change it, and a change applies to the past too.
 3. **Defrost,** if water flows, and leaves at least 0.5 °C colder than it came.
-4. **Hot water,** if the radiators' pipe is more than 3 °C from the supply.
+4. **Hot water,** if the radiators' pipe is more than 3 °C from the supply. The two are also compared as they stood at the older of their latest readings, if both had a value then, and the smaller difference counts. So if both say 30 °C, and the supply says 50 °C ten seconds later, it's room heating until the radiators' pipe reports again.
 5. **Room heating.**
 
 A restart is *needless* if the compressor rested for under 15 minutes between two spells of room heating.

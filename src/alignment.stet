@@ -26,7 +26,20 @@ pub fn Timeline.new<E>(samples_of: fn(Sensor) -> List<Sample> fails E) -> Timeli
   Timeline { series: Sensor.all.map(sensor => Series { samples: samples_of(sensor) }) }
 }
 
+pub spec fn Timeline.has(self, sensor: Sensor, sample: Sample) -> Bool {
+  @series[Int(sensor)].samples.has(sample)
+}
+
+// Whether this is the sensor's latest sample, and its time isn't up. The times are README.md's.
+spec fn Timeline.stands(self, sensor: Sensor, sample: Sample, second: Int) -> Bool {
+  @has(sensor, sample)
+    and 0 <= second - sample.at < 60 * (if sensor is :outdoor { 30 } else { 2 })
+    and every other: Sample { not (@has(sensor, other) and sample.at < other.at <= second) }
+}
+
 fn Timeline.sample(self, sensor: Sensor, second: Int) -> Sample? {
+  claim every sample: Sample { (result == sample) == @stands(sensor, sample, second) }
+
   @series[Int(sensor)].standing_at(second, sensor.lifetime)
 }
 
@@ -34,6 +47,10 @@ pub fn Timeline.value(self, sensor: Sensor, second: Int) -> Hundredths? {
   // Only this sensor's own recent reading gives it a value.
   claim (result is not none) == any sample in @series[Int(sensor)].samples {
     sample.at <= second < sample.at + sensor.lifetime
+  }
+
+  claim every sample: Sample {
+    if @stands(sensor, sample, second) { result == sample.value }
   }
 
   @sample(sensor, second)?.value
@@ -69,6 +86,12 @@ pub data Measurement {
   electricity: Hundredths,
 }
 
+spec fn Timeline.pipes_apart(self, second: Int) -> Int? {
+  supply = @value(:supply_pipe, second) else return none
+  radiator = @value(:radiator_pipe, second) else return none
+  max(supply, radiator) - min(supply, radiator)
+}
+
 // The radiators' pipe is needed even in standby. Otherwise its failure would hide only the useful
 // seconds, and the efficiency would seem to fall.
 pub fn Timeline.measurement(self, second: Int) -> Measurement? {
@@ -78,6 +101,23 @@ pub fn Timeline.measurement(self, second: Int) -> Measurement? {
       and @value(:return_pipe, second) is not none
       and @value(:radiator_pipe, second) is not none
       and @value(:electricity, second) is not none)
+
+  // Each field is its own sensor's latest value.
+  claim if result is some(measured) {
+    @value(:flow, second) == measured.flow
+      and @value(:supply_pipe, second) == measured.supply_pipe
+      and @value(:return_pipe, second) == measured.return_pipe
+      and @value(:radiator_pipe, second) == measured.radiator_pipe
+      and @value(:electricity, second) == measured.electricity
+  }
+
+  // The gap is the pipes' difference now, or at the older of their two samples if that's smaller.
+  claim if result is some(measured)
+      and @sample(:supply_pipe, second) is some(supply)
+      and @sample(:radiator_pipe, second) is some(radiator) {
+    @pipes_apart(second) is some(now)
+      and measured.radiator_gap == min(now, @pipes_apart(min(supply.at, radiator.at)) else now)
+  }
 
   supply = try @sample(:supply_pipe, second)
   radiator = try @sample(:radiator_pipe, second)

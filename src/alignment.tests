@@ -5,6 +5,14 @@ test "a sample stands until the next, and no longer than its lifetime" {
   expect series.standing_at(each(110, 129), 20)?.value == 2
 }
 
+test "an outdoor reading stands for 30 minutes, and any other for 2" {
+  sensor = each(Sensor.all)
+  timeline = Timeline(_ => [Sample { at: 0, value: 7 }])
+  seconds = if sensor is :outdoor { 1800 } else { 120 }
+  expect timeline.value(sensor, seconds - 1) == 7
+  expect timeline.value(sensor, seconds) is none
+}
+
 test "a second is measured without the outdoor temperature, but not without any other sensor" {
   missing = each(Sensor.all)
   timeline = Timeline(sensor => if sensor == missing { [] } else { [Sample { at: 5, value: 1 }] })

@@ -1,5 +1,5 @@
 import ./house
-import ./sensors
+import ./sensors { Sample }
 import ./tally { Totals }
 
 fn totals(minutes: Int, heat_watts: Int, electric_watts: Int) -> Totals {
@@ -31,6 +31,18 @@ test "a sensor's silence doesn't change the efficiency" {
   expect tally.unknown_seconds == 18 * 60
   expect tally.measured() == totals(42, 3450, 1000)
   expect tally.measured().efficiency() == 3.45
+}
+
+test "a supply that has just warmed is room heating, until the radiators' pipe reports again" {
+  timeline = Timeline(sensor => match sensor {
+    :supply_pipe => [Sample { at: 0, value: 3000 }, Sample { at: 10, value: 5000 }]
+    :radiator_pipe => [Sample { at: 0, value: 3000 }, Sample { at: 40, value: 3000 }]
+    :electricity => [Sample { at: 0, value: 100_000 }]
+    else => [Sample { at: 0, value: 3000 }]
+  })
+
+  tally = summarize(timeline, 0, 60, 200).tally
+  expect (tally.in_mode(:heating).seconds, tally.in_mode(:hot_water).seconds) == (40, 20)
 }
 
 test "without readings, everything is unknown" {
