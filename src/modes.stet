@@ -20,6 +20,10 @@ const watts_per_flow_and_degree = 69
 
 // In millijoules. It's negative when the water leaves the heat pump colder than it came.
 pub fn heat(measured: Measurement) -> Int {
+  // This is README.md's formula, with its 4,140 J for each litre and degree.
+  claim result
+    == measured.flow * (measured.supply_pipe - measured.return_pipe) * 4_140_000 / (100 * 100 * 60)
+
   rise = measured.supply_pipe - measured.return_pipe
 
   // Hundredths times hundredths are ten-thousandths.
@@ -30,7 +34,17 @@ pub fn heat(measured: Measurement) -> Int {
 pub fn electricity(measured: Measurement) -> Int { measured.electricity * 10 }
 
 pub fn classify(measured: Measurement, threshold: Threshold) -> Mode {
-  claim if result is :defrost { heat(measured) < 0 }
+  claim (result is :standby) == (electricity(measured) < threshold * 1000)
+  claim (result is :defrost)
+    == (result is not :standby
+      and measured.flow > 0
+      and measured.supply_pipe + 50 <= measured.return_pipe)
+  claim if result is :hot_water | :heating {
+    (result is :hot_water) == (measured.radiator_gap > 300)
+  }
+
+  // A defrost can never flatter the heat pump.
+  claim if result is :defrost { heat(measured) < 0 < electricity(measured) }
 
   if measured.electricity < threshold * 100 { return :standby }
   if measured.flow > 0 and measured.return_pipe - measured.supply_pipe >= min_defrost_drop {

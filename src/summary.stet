@@ -1,6 +1,7 @@
 // Everything that the notebook knows about a stretch of time.
 import time { Date }
 import ./alignment { Timeline }
+import ./figures
 import ./modes { Mode, Threshold }
 import ./restarts { Starts }
 import ./tally { Tally }
@@ -96,6 +97,14 @@ fn tally_seconds(timeline: Timeline, from: Int, to: Int, threshold: Threshold) -
   claim result.measured().heat == range_list(from, to).sum(at => heat_at(timeline, at))
   claim result.measured().electricity
     == range_list(from, to).sum(at => electricity_at(timeline, at))
+
+  // Each goes to the mode that `classify` chose for its second.
+  claim every mode: Mode {
+    result.in_mode(mode).seconds == figures.total(:seconds(mode), timeline, from, to, threshold)
+      and result.in_mode(mode).heat == figures.total(:heat(mode), timeline, from, to, threshold)
+      and result.in_mode(mode).electricity
+        == figures.total(:electricity(mode), timeline, from, to, threshold)
+  }
 
   var tally = Tally()
   for second in from..to {

@@ -50,9 +50,13 @@ pub fn Tally.seconds(self) -> Int { @measured().seconds + @unknown_seconds }
 pub fn Tally.add_unknown_seconds(edit self, count: Size) { @unknown_seconds += count }
 
 pub fn Tally.add_second(edit self, mode: Mode, measured: Measurement) {
-  // The second goes to its own mode, and nowhere else.
+  // The second goes to its own mode with its heat and electricity, and nowhere else.
+  claim @in_mode(mode).seconds == (old self).in_mode(mode).seconds + 1
+  claim @in_mode(mode).heat == (old self).in_mode(mode).heat + modes.heat(measured)
+  claim @in_mode(mode).electricity
+    == (old self).in_mode(mode).electricity + modes.electricity(measured)
   claim every other: Mode {
-    @in_mode(other).seconds == (old self).in_mode(other).seconds + if other == mode { 1 } else { 0 }
+    other == mode or @in_mode(other) == (old self).in_mode(other)
   }
 
   claim @unknown_seconds == old @unknown_seconds
