@@ -34,3 +34,15 @@ pub spec fn total(
 ) -> Int {
   range_list(from, to).sum(second => share(figure, timeline, second, threshold))
 }
+
+// The heat that defrosting took back, as an amount that's never negative.
+pub spec fn taken_back(timeline: Timeline, from: Int, to: Int, threshold: Threshold) -> Int {
+  range_list(from, to).sum(second => share(:heat(:defrost), timeline, second, threshold).abs())
+}
+
+pub proof fn defrosts_subtract(timeline: Timeline, from: Int, to: Int, threshold: Threshold) {
+  claim total(:heat(:defrost), timeline, from, to, threshold)
+    == -taken_back(timeline, from, to, threshold)
+  claim taken_back(timeline, from, to, threshold)
+    >= total(:seconds(:defrost), timeline, from, to, threshold)
+}

@@ -46,6 +46,13 @@ pub fn total(summaries: [Summary]) -> Summary {
 pub fn summarize(timeline: Timeline, from: Int, to: Int, threshold: Threshold) -> Summary {
   require from <= to
 
+  // The heat that the defrosts took back is subtracted.
+  claim result.tally.rooms().heat
+    == result.tally.in_mode(:heating).heat
+      + result.tally.in_mode(:standby).heat
+      - figures.taken_back(timeline, from, to, threshold)
+
+  proof figures.defrosts_subtract(timeline, from, to, threshold)
   var summary = Summary {
     tally: tally_seconds(timeline, from, to, threshold),
     starts: count_starts(timeline, from, to, threshold),
@@ -108,6 +115,23 @@ fn tally_seconds(timeline: Timeline, from: Int, to: Int, threshold: Threshold) -
 
   var tally = Tally()
   for second in from..to {
+    // The prover can find these itself, but takes half a minute.
+    invariant every mode: Mode {
+      tally.in_mode(mode).seconds
+          == figures.total(:seconds(mode), timeline, from, second, threshold)
+        and tally.in_mode(mode).heat
+          == figures.total(:heat(mode), timeline, from, second, threshold)
+        and tally.in_mode(mode).electricity
+          == figures.total(:electricity(mode), timeline, from, second, threshold)
+    }
+
+    invariant tally.measured().heat == range_list(from, second).sum(at => heat_at(timeline, at))
+    invariant tally.measured().electricity
+      == range_list(from, second).sum(at => electricity_at(timeline, at))
+    invariant tally.seconds() == second - from
+    invariant tally.unknown_seconds
+      == range_list(from, second).count(at => not is_measured(timeline, at))
+
     match timeline.measurement(second) {
       some(measured) => tally.add_second(modes.classify(measured, threshold), measured)
       none => tally.add_unknown_seconds(1)

@@ -41,7 +41,12 @@ pub fn Tally.in_mode(self, mode: Mode) -> Totals {
 }
 
 // What it took to keep the rooms warm, which includes defrosting and standby.
-pub fn Tally.rooms(self) -> Totals { @heating.plus(@defrost).plus(@standby) }
+pub fn Tally.rooms(self) -> Totals {
+  claim result.heat == @heating.heat + @defrost.heat + @standby.heat
+  claim result.electricity == @heating.electricity + @defrost.electricity + @standby.electricity
+
+  @heating.plus(@defrost).plus(@standby)
+}
 
 pub fn Tally.measured(self) -> Totals { @rooms().plus(@hot_water) }
 
@@ -87,19 +92,4 @@ pub fn Tally.add(edit self, other: Tally) {
   @defrost = @defrost.plus(other.defrost)
   @standby = @standby.plus(other.standby)
   @unknown_seconds += other.unknown_seconds
-}
-
-// A second of defrosting always leaves less heat and more electricity, so it can never flatter the
-// heat pump.
-pub fn defrosting_costs(before: Tally, measured: Measurement, threshold: modes.Threshold) -> Bool {
-  claim result
-
-  mode = modes.classify(measured, threshold)
-  if mode is not :defrost { return true }
-  var after = copy before
-  after.add_second(mode, measured)
-  after.rooms().heat == before.rooms().heat - modes.heat(measured).abs()
-    and after.measured().heat == before.measured().heat - modes.heat(measured).abs()
-    and after.measured().heat < before.measured().heat
-    and after.measured().electricity > before.measured().electricity
 }
