@@ -1,25 +1,64 @@
 // What each figure means, a second at a time. Only claims use this, so it can be slow and plain.
-import ./alignment { Timeline }
+import ./alignment { Measurement, Timeline }
 import ./modes { Mode, Threshold }
+import ./restarts
+import ./sensors { Hundredths }
 
 // Each number in a Summary.
-pub type Figure = seconds(Mode) | heat(Mode) | electricity(Mode) | unknown_seconds
+pub type Figure =
+  | seconds(Mode)
+  | heat(Mode)
+  | electricity(Mode)
+  | unknown_seconds
+  | starts
+  | needless_restarts
+  | outdoor_seconds
+  | outdoor_sum
+  | radiator_seconds
+  | radiator_sum
+
+// A proof's numbers have no limit, and the code's do.
+spec fn fits(second: Int) -> Bool { Int.min_value() <= second <= Int.max_value() }
+
+pub spec fn measured_at(timeline: Timeline, second: Int) -> Measurement? {
+  opaque
+  if fits(second) { timeline.measurement(second) } else { none }
+}
+
+spec fn outdoor_at(timeline: Timeline, second: Int) -> Hundredths? {
+  opaque
+  if fits(second) { timeline.value(:outdoor, second) } else { none }
+}
 
 // It's none if the second is unknown.
 pub spec fn mode_at(timeline: Timeline, second: Int, threshold: Threshold) -> Mode? {
-  measured = timeline.measurement(second) else return none
+  measured = measured_at(timeline, second) else return none
   modes.classify(measured, threshold)
+}
+
+// The start that's counted in this second.
+pub spec fn start_at(timeline: Timeline, second: Int, threshold: Threshold) -> restarts.Start? {
+  opaque
+  restarts.judge(
+    range_list(second - restarts.history, second).map(at => mode_at(timeline, at, threshold))
+  )
 }
 
 // What one second adds to a figure.
 pub spec fn share(figure: Figure, timeline: Timeline, second: Int, threshold: Threshold) -> Int {
-  measured = timeline.measurement(second)
+  measured = measured_at(timeline, second)
   chosen = mode_at(timeline, second, threshold)
   match figure {
     :seconds(mode) if mode == chosen => 1
     :heat(mode) if mode == chosen and measured is some(values) => modes.heat(values)
     :electricity(mode) if mode == chosen and measured is some(values) => modes.electricity(values)
     :unknown_seconds if measured is none => 1
+    :starts if start_at(timeline, second, threshold) is not none => 1
+    :needless_restarts if start_at(timeline, second, threshold) == :needless => 1
+    :outdoor_seconds if outdoor_at(timeline, second) is not none => 1
+    :outdoor_sum if outdoor_at(timeline, second) is some(outdoor) => outdoor
+    :radiator_seconds if chosen == :heating => 1
+    :radiator_sum if chosen == :heating and measured is some(values) => values.radiator_pipe
     else => 0
   }
 }
@@ -32,7 +71,20 @@ pub spec fn total(
   to: Int,
   threshold: Threshold,
 ) -> Int {
+  opaque
+
+  claim if to <= from { result == 0 }
+
   range_list(from, to).sum(second => share(figure, timeline, second, threshold))
+}
+
+pub proof fn one_more_second(timeline: Timeline, from: Int, second: Int, threshold: Threshold) {
+  require from <= second
+  claim every figure: Figure {
+    total(figure, timeline, from, second + 1, threshold)
+      == total(figure, timeline, from, second, threshold)
+        + share(figure, timeline, second, threshold)
+  }
 }
 
 // The heat that defrosting took back, as an amount that's never negative.

@@ -18,18 +18,31 @@ pub data Starts { all: Int = 0, needless: Int = 0 }
 pub fn count(seconds: [Mode?]) -> Starts {
   require seconds.size >= history
   claim 0 <= result.needless <= result.all
+  claim result.all
+    == range_list(history, seconds.size).count(at => judge(seconds[at - history..at]) is not none)
+  claim result.needless
+    == range_list(history, seconds.size).count(at => judge(seconds[at - history..at]) == :needless)
 
   var starts = Starts {}
   for judged in history..seconds.size {
-    start = judged - window
-    if seconds[start - 1] != :standby or not is_running(seconds[start]) { continue }
+    start = judge(seconds[judged - history..judged]) else continue
     starts.all += 1
-    if is_needless(seconds[judged - history..start], seconds[start..judged]) {
-      starts.needless += 1
-    }
+    if start is :needless { starts.needless += 1 }
   }
 
   starts
+}
+
+pub type Start = needed | needless
+
+// Returns the start whose window ends with these seconds, if there is one.
+pub fn judge(seconds: [Mode?]) -> Start? {
+  require seconds.size == history
+  claim if result is not none { seconds[history - window - 1] == :standby }
+
+  start = history - window
+  if seconds[start - 1] != :standby or not is_running(seconds[start]) { return none }
+  if is_needless(seconds[..start], seconds[start..]) { :needless } else { :needed }
 }
 
 fn is_running(mode: Mode?) -> Bool { mode is some(:heating | :hot_water | :defrost) }

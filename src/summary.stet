@@ -1,9 +1,9 @@
 // Everything that the notebook knows about a stretch of time.
 import time { Date }
 import ./alignment { Timeline }
-import ./figures
+import ./figures { Figure }
 import ./modes { Mode, Threshold }
-import ./restarts { Starts }
+import ./restarts { Starts, history }
 import ./tally { Tally }
 
 // A temperature's mean over the seconds in which it was known.
@@ -26,7 +26,39 @@ pub data Summary {
   radiators: Average = Average {},  // This is only while the rooms are being heated.
 }
 
+pub spec fn Summary.figure(self, figure: Figure) -> Int {
+  match figure {
+    :seconds(mode) => @tally.in_mode(mode).seconds
+    :heat(mode) => @tally.in_mode(mode).heat
+    :electricity(mode) => @tally.in_mode(mode).electricity
+    :unknown_seconds => @tally.unknown_seconds
+    :starts => @starts.all
+    :needless_restarts => @starts.needless
+    :outdoor_seconds => @outdoor.seconds
+    :outdoor_sum => @outdoor.sum
+    :radiator_seconds => @radiators.seconds
+    :radiator_sum => @radiators.sum
+  }
+}
+
+// Whether every figure is the sum of these seconds' shares.
+pub spec fn Summary.describes(
+  self,
+  timeline: Timeline,
+  from: Int,
+  to: Int,
+  threshold: Threshold,
+) -> Bool {
+  every figure: Figure {
+    @figure(figure) == figures.total(figure, timeline, from, to, threshold)
+  }
+}
+
 pub fn Summary.add(edit self, other: Summary) {
+  claim every figure: Figure {
+    @figure(figure) == (old self).figure(figure) + other.figure(figure)
+  }
+
   @tally.add(other.tally)
   @starts.all += other.starts.all
   @starts.needless += other.starts.needless
@@ -45,6 +77,8 @@ pub fn total(summaries: [Summary]) -> Summary {
 // Covers the seconds from `from` up to `to`, which is left out.
 pub fn summarize(timeline: Timeline, from: Int, to: Int, threshold: Threshold) -> Summary {
   require from <= to
+  claim result.tally.seconds() == to - from
+  claim result.describes(timeline, from, to, threshold)
 
   // The heat that the defrosts took back is subtracted.
   claim result.tally.rooms().heat
@@ -59,6 +93,16 @@ pub fn summarize(timeline: Timeline, from: Int, to: Int, threshold: Threshold) -
   }
 
   for second in from..to {
+    invariant summary.outdoor.seconds
+      == figures.total(:outdoor_seconds, timeline, from, second, threshold)
+    invariant summary.outdoor.sum == figures.total(:outdoor_sum, timeline, from, second, threshold)
+    invariant summary.radiators.seconds
+      == figures.total(:radiator_seconds, timeline, from, second, threshold)
+    invariant summary.radiators.sum
+      == figures.total(:radiator_sum, timeline, from, second, threshold)
+
+    proof figures.one_more_second(timeline, from, second, threshold)
+    prove figures.measured_at(timeline, second) == timeline.measurement(second)
     if timeline.value(:outdoor, second) is some(outdoor) {
       summary.outdoor.add(Average { seconds: 1, sum: outdoor })
     }
@@ -73,24 +117,90 @@ pub fn summarize(timeline: Timeline, from: Int, to: Int, threshold: Threshold) -
 }
 
 fn count_starts(timeline: Timeline, from: Int, to: Int, threshold: Threshold) -> Starts {
+  require from <= to
+  claim result.all == figures.total(:starts, timeline, from, to, threshold)
+  claim result.needless == figures.total(:needless_restarts, timeline, from, to, threshold)
+
+  first = from - history
   var seconds = List<Mode?>()
-  for second in from - restarts.history..to {
+  for second in first..to {
+    invariant seconds.size == second - first
+    invariant every i in 0..seconds.size {
+      seconds[i] == figures.mode_at(timeline, first + i, threshold)
+    }
+
     seconds.push(timeline.measurement(second).map(measured => modes.classify(measured, threshold)))
   }
 
+  proof starts_add_up(seconds, timeline, from, to, threshold)
   restarts.count(seconds)
 }
 
+proof fn starts_add_up(
+  seconds: [Mode?],
+  timeline: Timeline,
+  from: Int,
+  to: Int,
+  threshold: Threshold,
+) {
+  require 0 <= to - from <= seconds.size - history
+  require every i in 0..seconds.size {
+    seconds[i] == figures.mode_at(timeline, from - history + i, threshold)
+  }
+
+  decreases to - from
+  claim figures.total(:starts, timeline, from, to, threshold)
+    == range_list(history, history + to - from)
+      .count(at => restarts.judge(seconds[at - history..at]) is not none)
+  claim figures.total(:needless_restarts, timeline, from, to, threshold)
+    == range_list(history, history + to - from)
+      .count(at => restarts.judge(seconds[at - history..at]) == :needless)
+
+  if from < to {
+    last = to - 1
+    starts_add_up(seconds, timeline, from, last, threshold)
+    figures.one_more_second(timeline, from, last, threshold)
+    prove seconds[last - from..last - from + history]
+      == range_list(last - history, last).map(at => figures.mode_at(timeline, at, threshold))
+  }
+}
+
 spec fn heat_at(timeline: Timeline, second: Int) -> Int {
-  if timeline.measurement(second) is some(measured) { modes.heat(measured) } else { 0 }
+  if figures.measured_at(timeline, second) is some(measured) { modes.heat(measured) } else { 0 }
 }
 
 spec fn electricity_at(timeline: Timeline, second: Int) -> Int {
-  if timeline.measurement(second) is some(measured) { modes.electricity(measured) } else { 0 }
+  if figures.measured_at(timeline, second) is some(measured) {
+    modes.electricity(measured)
+  } else {
+    0
+  }
 }
 
 spec fn is_measured(timeline: Timeline, second: Int) -> Bool {
-  timeline.measurement(second) is not none
+  figures.measured_at(timeline, second) is not none
+}
+
+proof fn modes_add_up(timeline: Timeline, from: Int, to: Int, threshold: Threshold) {
+  require from <= to
+  decreases to - from
+  claim figures.total(:unknown_seconds, timeline, from, to, threshold)
+    == range_list(from, to).count(at => not is_measured(timeline, at))
+  claim in_all_modes(mode => figures.total(:seconds(mode), timeline, from, to, threshold))
+    == to - from - figures.total(:unknown_seconds, timeline, from, to, threshold)
+  claim in_all_modes(mode => figures.total(:heat(mode), timeline, from, to, threshold))
+    == range_list(from, to).sum(at => heat_at(timeline, at))
+  claim in_all_modes(mode => figures.total(:electricity(mode), timeline, from, to, threshold))
+    == range_list(from, to).sum(at => electricity_at(timeline, at))
+
+  if from < to {
+    modes_add_up(timeline, from, to - 1, threshold)
+    figures.one_more_second(timeline, from, to - 1, threshold)
+  }
+}
+
+spec fn in_all_modes(amount: fn(Mode) -> Int) -> Int {
+  amount(:heating) + amount(:hot_water) + amount(:defrost) + amount(:standby)
 }
 
 fn tally_seconds(timeline: Timeline, from: Int, to: Int, threshold: Threshold) -> Tally {
@@ -113,9 +223,9 @@ fn tally_seconds(timeline: Timeline, from: Int, to: Int, threshold: Threshold) -
         == figures.total(:electricity(mode), timeline, from, to, threshold)
   }
 
+  proof modes_add_up(timeline, from, to, threshold)
   var tally = Tally()
   for second in from..to {
-    // The prover can find these itself, but takes half a minute.
     invariant every mode: Mode {
       tally.in_mode(mode).seconds
           == figures.total(:seconds(mode), timeline, from, second, threshold)
@@ -125,13 +235,11 @@ fn tally_seconds(timeline: Timeline, from: Int, to: Int, threshold: Threshold) -
           == figures.total(:electricity(mode), timeline, from, second, threshold)
     }
 
-    invariant tally.measured().heat == range_list(from, second).sum(at => heat_at(timeline, at))
-    invariant tally.measured().electricity
-      == range_list(from, second).sum(at => electricity_at(timeline, at))
-    invariant tally.seconds() == second - from
     invariant tally.unknown_seconds
-      == range_list(from, second).count(at => not is_measured(timeline, at))
+      == figures.total(:unknown_seconds, timeline, from, second, threshold)
 
+    proof figures.one_more_second(timeline, from, second, threshold)
+    prove figures.measured_at(timeline, second) == timeline.measurement(second)
     match timeline.measurement(second) {
       some(measured) => tally.add_second(modes.classify(measured, threshold), measured)
       none => tally.add_unknown_seconds(1)
