@@ -130,3 +130,43 @@ pub fn Timeline.measurement(self, second: Int) -> Measurement? {
     electricity: try @value(:electricity, second),
   }
 }
+
+// Whether the two have the same samples, of those that can affect the seconds from `from` to `to`.
+pub spec fn Timeline.agrees(self, other: Timeline, from: Int, to: Int) -> Bool {
+  every sensor: Sensor {
+    every sample: Sample {
+      if from - influence(sensor) <= sample.at < to {
+        @has(sensor, sample) == other.has(sensor, sample)
+      }
+    }
+  }
+}
+
+pub proof fn influence_is_enough(a: Timeline, b: Timeline, second: Int) {
+  require Int.min_value() <= second <= Int.max_value()
+  require a.agrees(b, second, second + 1)
+  claim a.measurement(second) == b.measurement(second)
+  claim a.value(:outdoor, second) == b.value(:outdoor, second)
+
+  prove every sensor: Sensor { a.sample(sensor, second) == b.sample(sensor, second) } by {
+    same_sample(a, b, sensor, second)
+  }
+
+  if a.sample(:supply_pipe, second) is some(supply)
+      and a.sample(:radiator_pipe, second) is some(radiator) {
+    same_sample(a, b, :supply_pipe, min(supply.at, radiator.at))
+    same_sample(a, b, :radiator_pipe, min(supply.at, radiator.at))
+  }
+}
+
+proof fn same_sample(a: Timeline, b: Timeline, sensor: Sensor, second: Int) {
+  require Int.min_value() <= second <= Int.max_value()
+  require every sample: Sample {
+    if 0 <= second - sample.at < sensor.lifetime { a.has(sensor, sample) == b.has(sensor, sample) }
+  }
+
+  claim a.sample(sensor, second) == b.sample(sensor, second)
+
+  if a.sample(sensor, second) is some(sample) { prove b.stands(sensor, sample, second) }
+  if b.sample(sensor, second) is some(sample) { prove a.stands(sensor, sample, second) }
+}

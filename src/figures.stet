@@ -98,3 +98,43 @@ pub proof fn defrosts_subtract(timeline: Timeline, from: Int, to: Int, threshold
   claim taken_back(timeline, from, to, threshold)
     >= total(:seconds(:defrost), timeline, from, to, threshold)
 }
+
+// No other sample can change a period's figures.
+pub proof fn only_nearby_samples_matter(
+  a: Timeline,
+  b: Timeline,
+  from: Int,
+  to: Int,
+  threshold: Threshold,
+) {
+  require a.agrees(b, from - restarts.history, to)
+  decreases to - from
+  claim every figure: Figure {
+    total(figure, a, from, to, threshold) == total(figure, b, from, to, threshold)
+  }
+
+  if from < to {
+    last = to - 1
+    only_nearby_samples_matter(a, b, from, last, threshold)
+    same_shares(a, b, last, threshold)
+    one_more_second(a, from, last, threshold)
+    one_more_second(b, from, last, threshold)
+  }
+}
+
+proof fn same_shares(a: Timeline, b: Timeline, second: Int, threshold: Threshold) {
+  require a.agrees(b, second - restarts.history, second + 1)
+  claim every figure: Figure {
+    share(figure, a, second, threshold) == share(figure, b, second, threshold)
+  }
+
+  prove every at in second - restarts.history..=second {
+    measured_at(a, at) == measured_at(b, at) and outdoor_at(a, at) == outdoor_at(b, at)
+  } by {
+    if fits(at) { alignment.influence_is_enough(a, b, at) }
+  }
+
+  recent = range_list(second - restarts.history, second)
+  prove recent.map(at => mode_at(a, at, threshold)) == recent.map(at => mode_at(b, at, threshold))
+  prove start_at(a, second, threshold) == start_at(b, second, threshold)
+}
