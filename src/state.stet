@@ -4,6 +4,7 @@ import time { Date }
 import server/saved_state
 import server/store
 import ./alignment { Timeline }
+import ./figures
 import ./modes { Threshold }
 import ./restarts
 import ./sensors { Hundredths, Reading, Sample, Sensor }
@@ -30,10 +31,12 @@ HourV1 is store.Row
 // What the owner changed in the heat pump's settings on one day.
 pub data Note { text: Text }
 
+// Every reading, by its sensor's name and its second.
+type Readings = store.Table<(Text, Int), Hundredths, store.OnDisk>
+
 pub type State {
   pub readonly notes: store.Table<Date, Note> = store.Table(),
-  // Every reading, by its sensor's name and its second.
-  readings: store.Table<(Text, Int), Hundredths, store.OnDisk> = store.Table(),
+  readings: Readings = store.Table(),
   // Every hour that a reading may affect, by its first second.
   hours: store.Table<Int, Hour> = store.Table(),
   pub readonly threshold: Threshold = 200,
@@ -72,15 +75,76 @@ pub fn State.latest(self, sensor: Sensor) -> Sample? {
   Sample { at: row.key().1, value: row.value() }
 }
 
-fn State.summarize_readings(self, from: Int, to: Int) -> Summary {
-  timeline = Timeline(sensor => {
-    rows = @readings.all().from((sensor.name, from - reach(sensor))).before((sensor.name, to))
-    var samples = List<Sample>()
-    for row in rows { samples.push(Sample { at: row.key().1, value: row.value() }) }
-    samples
-  })
+spec fn is_saved(readings: Readings, sensor: Sensor, sample: Sample) -> Bool {
+  readings.row((sensor.name, sample.at)) == sample.value
+}
 
-  summary.summarize(timeline, from, to, @threshold)
+// Whether the timeline has just the saved readings, of those that can affect this period.
+spec fn mirrors(timeline: Timeline, readings: Readings, from: Int, to: Int) -> Bool {
+  every sensor: Sensor {
+    every sample: Sample {
+      if from - reach(sensor) <= sample.at < to {
+        timeline.has(sensor, sample) == is_saved(readings, sensor, sample)
+      }
+    }
+  }
+}
+
+// Whether it's what the saved readings give for this period.
+spec fn is_fresh(
+  summary: Summary,
+  readings: Readings,
+  from: Int,
+  to: Int,
+  threshold: Threshold,
+) -> Bool {
+  every timeline: Timeline {
+    if mirrors(timeline, readings, from, to) { summary.describes(timeline, from, to, threshold) }
+  }
+}
+
+fn State.samples(self, sensor: Sensor, from: Int, to: Int) -> List<Sample> {
+  claim every sample: Sample {
+    result.has(sample) == (from <= sample.at < to and is_saved(@readings, sensor, sample))
+  }
+
+  rows = @readings.all().from((sensor.name, from)).before((sensor.name, to))
+  var samples = List<Sample>()
+  for row in rows {
+    invariant every sample: Sample {
+      samples.has(sample)
+        == (from <= sample.at < to
+          and is_saved(@readings, sensor, sample)
+          and _rest.rows_left().get((sensor.name, sample.at)) is none)
+    }
+
+    samples.push(Sample { at: row.key().1, value: row.value() })
+  }
+
+  samples
+}
+
+fn State.timeline(self, from: Int, to: Int) -> Timeline {
+  claim mirrors(result, @readings, from, to)
+
+  samples = Sensor.all.map(sensor => @samples(sensor, from - reach(sensor), to))
+  Timeline(sensor => samples[Int(sensor)])
+}
+
+fn State.summarize_readings(self, from: Int, to: Int) -> Summary {
+  claim is_fresh(result, @readings, from, to, @threshold)
+
+  timeline = @timeline(from, to)
+  whole = summary.summarize(timeline, from, to, @threshold)
+  prove every other: Timeline {
+    if mirrors(other, @readings, from, to) { whole.describes(other, from, to, @threshold) }
+  } by {
+    if mirrors(other, @readings, from, to) {
+      figures.only_nearby_samples_matter(timeline, other, from, to, @threshold)
+    }
+  }
+
+  whole
 }
 
 // ## Hours
