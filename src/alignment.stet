@@ -135,7 +135,7 @@ pub fn Timeline.measurement(self, second: Int) -> Measurement? {
 pub spec fn Timeline.agrees(self, other: Timeline, from: Int, to: Int) -> Bool {
   every sensor: Sensor {
     every sample: Sample {
-      if from - influence(sensor) <= sample.at < to {
+      if from - influence(sensor) < sample.at < to {
         @has(sensor, sample) == other.has(sensor, sample)
       }
     }

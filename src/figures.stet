@@ -2,7 +2,7 @@
 import ./alignment { Measurement, Timeline }
 import ./modes { Mode, Threshold }
 import ./restarts
-import ./sensors { Hundredths }
+import ./sensors { Hundredths, Sample, Sensor }
 
 // Each number in a Summary.
 pub type Figure =
@@ -137,4 +137,41 @@ proof fn same_shares(a: Timeline, b: Timeline, second: Int, threshold: Threshold
   recent = range_list(second - restarts.history, second)
   prove recent.map(at => mode_at(a, at, threshold)) == recent.map(at => mode_at(b, at, threshold))
   prove start_at(a, second, threshold) == start_at(b, second, threshold)
+}
+
+// Whether a sample stands in any second that the period's figures look at.
+pub spec fn touches(sensor: Sensor, sample: Sample, from: Int, to: Int) -> Bool {
+  from - restarts.history - sensor.lifetime < sample.at < to
+}
+
+pub proof fn silence_is_unknown(timeline: Timeline, from: Int, to: Int, threshold: Threshold) {
+  require from <= to
+  require every sensor: Sensor {
+    every sample: Sample {
+      not (timeline.has(sensor, sample) and touches(sensor, sample, from, to))
+    }
+  }
+
+  decreases to - from
+  claim every figure: Figure {
+    total(figure, timeline, from, to, threshold)
+      == if figure is :unknown_seconds { to - from } else { 0 }
+  }
+
+  if from < to {
+    last = to - 1
+    silence_is_unknown(timeline, from, last, threshold)
+    one_more_second(timeline, from, last, threshold)
+    prove every at in last - restarts.history..=last { measured_at(timeline, at) is none }
+    prove outdoor_at(timeline, last) is none
+    prove start_at(timeline, last, threshold) is none
+  }
+}
+
+pub proof fn totals_join(timeline: Timeline, from: Int, cut: Int, to: Int, threshold: Threshold) {
+  require from <= cut <= to
+  claim every figure: Figure {
+    total(figure, timeline, from, to, threshold)
+      == total(figure, timeline, from, cut, threshold) + total(figure, timeline, cut, to, threshold)
+  }
 }

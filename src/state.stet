@@ -1,5 +1,7 @@
 // What the notebook saves. The readings are the record. An hour's summary only spares a report the
 // work, and is thrown away whenever something could change it.
+part proofs/state
+
 import time { Date }
 import server/saved_state
 import server/store
@@ -50,6 +52,9 @@ pub State is saved_state.Stored {
   fn rules(before: State, after: State, edit tx: saved_state.Tx) {
     readings_are_kept = after.readings.all_old_rows(before.readings, _ => false)
     tx.guard_rule("a saved reading is never changed or removed", readings_are_kept)
+    if not tx.skips_proof {
+      proved require if before.is_valid() { after.is_valid() }
+    }
   }
 }
 
@@ -60,6 +65,8 @@ fn reach(sensor: Sensor) -> Int { alignment.influence(sensor) + restarts.history
 
 // A sensor has one reading a second at most, and the first to arrive is kept.
 pub fn State.record(edit self, reading: Reading) {
+  claim if (old self).is_valid() { @is_valid() }
+
   key: (Text, Int) = (reading.sensor.name, reading.sample.at)
   if @readings.has(key) { return }
   @readings.put(key, reading.sample.value)
@@ -73,34 +80,6 @@ pub fn State.latest(self, sensor: Sensor) -> Sample? {
   var newest_first = @readings.all().under(sensor.name).reversed()
   row = try newest_first.next()
   Sample { at: row.key().1, value: row.value() }
-}
-
-spec fn is_saved(readings: Readings, sensor: Sensor, sample: Sample) -> Bool {
-  readings.row((sensor.name, sample.at)) == sample.value
-}
-
-// Whether the timeline has just the saved readings, of those that can affect this period.
-spec fn mirrors(timeline: Timeline, readings: Readings, from: Int, to: Int) -> Bool {
-  every sensor: Sensor {
-    every sample: Sample {
-      if from - reach(sensor) <= sample.at < to {
-        timeline.has(sensor, sample) == is_saved(readings, sensor, sample)
-      }
-    }
-  }
-}
-
-// Whether it's what the saved readings give for this period.
-spec fn is_fresh(
-  summary: Summary,
-  readings: Readings,
-  from: Int,
-  to: Int,
-  threshold: Threshold,
-) -> Bool {
-  every timeline: Timeline {
-    if mirrors(timeline, readings, from, to) { summary.describes(timeline, from, to, threshold) }
-  }
 }
 
 fn State.samples(self, sensor: Sensor, from: Int, to: Int) -> List<Sample> {
@@ -136,14 +115,7 @@ fn State.summarize_readings(self, from: Int, to: Int) -> Summary {
 
   timeline = @timeline(from, to)
   whole = summary.summarize(timeline, from, to, @threshold)
-  prove every other: Timeline {
-    if mirrors(other, @readings, from, to) { whole.describes(other, from, to, @threshold) }
-  } by {
-    if mirrors(other, @readings, from, to) {
-      figures.only_nearby_samples_matter(timeline, other, from, to, @threshold)
-    }
-  }
-
+  proof any_mirror_will_do(whole, timeline, @readings, from, to, @threshold)
   whole
 }
 
@@ -155,19 +127,47 @@ pub fn State.first_hour(self) -> Int? { @hours.all().limit(1).keys().first() }
 
 // Covers the seconds from `from` up to `to`, which is left out.
 pub fn State.summarize(self, from: Int, to: Int) -> Summary {
+  // Every second is counted once.
+  claim if @is_valid() and from <= to { result.tally.counted() == to - from }
+
+  // Each figure is what all the saved readings give, whenever they came and whatever was settled.
+  claim if @is_valid() and from <= to {
+    every timeline: Timeline {
+      if has_just(timeline, @readings) { result.describes(timeline, from, to, @threshold) }
+    }
+  }
+
   var total = Summary {}, start = from
   while start < to {
-    end = min(hour_of(start) + hour_size, to)
-    match @hours.get(hour_of(start)) {
-      none => total.tally.add_unknown_seconds(end - start)
-      some(Hour { summary: some(whole) }) if end - start == hour_size => total.add(whole)
-      some(_) => total.add(@summarize_readings(start, end))
-    }
+    invariant from <= start <= max(from, to)
+    invariant if @is_valid() { is_fresh(total, @readings, from, start, @threshold) }
 
+    end = min(hour_of(start) + hour_size, to)
+    part = @summarize_within_hour(start, end)
+    spec earlier = total
+    total.add(part)
+    proof fresh_parts_join(earlier, part, total, @readings, from, start, end, @threshold)
     start = end
   }
 
   total
+}
+
+fn State.summarize_within_hour(self, from: Int, to: Int) -> Summary {
+  proved require from < to <= hour_of(from) + hour_size
+  claim if @is_valid() { is_fresh(result, @readings, from, to, @threshold) }
+
+  prove if @is_valid() { @is_valid_at(hour_of(from)) }
+  match @hours.get(hour_of(from)) {
+    none => {
+      var silent = Summary {}
+      silent.tally.add_unknown_seconds(to - from)
+      proof silence_is_fresh(silent, @readings, from, to, @threshold)
+      silent
+    }
+    some(Hour { summary: some(whole) }) if to - from == hour_size => whole
+    some(_) => @summarize_readings(from, to)
+  }
 }
 
 // Returns the stale hours that have ended.
@@ -181,11 +181,16 @@ pub fn State.hours_to_settle(self, now: Int) -> List<Int> {
 }
 
 pub fn State.settle(edit self, hour: Int) {
+  claim if (old self).is_valid() { @is_valid() }
+
   @hours.put(hour, Hour { summary: @summarize_readings(hour, hour + hour_size) })
 }
 
 // It applies to the past too, since the owner can only find the right one by looking at reports.
 pub fn State.set_threshold(edit self, threshold: Threshold) {
+  claim @threshold == threshold
+  claim if (old self).is_valid() { @is_valid() }
+
   if threshold == @threshold { return }
   @threshold = threshold
   for hour in @hours.all().keys() { @hours.put(hour, stale) }
@@ -206,3 +211,67 @@ pub fn State.forget_note(edit self, date: Date) -> Bool {
   @notes.remove(date)
   true
 }
+
+// ## Terms for the claims
+
+spec fn is_saved(readings: Readings, sensor: Sensor, sample: Sample) -> Bool {
+  readings.row((sensor.name, sample.at)) == sample.value
+}
+
+spec fn has_just(timeline: Timeline, readings: Readings) -> Bool {
+  every sensor: Sensor {
+    every sample: Sample {
+      timeline.has(sensor, sample) == is_saved(readings, sensor, sample)
+    }
+  }
+}
+
+// Whether the timeline has just the saved readings, of those that can affect this period.
+spec fn mirrors(timeline: Timeline, readings: Readings, from: Int, to: Int) -> Bool {
+  every sensor: Sensor {
+    every sample: Sample {
+      if from - reach(sensor) < sample.at < to {
+        timeline.has(sensor, sample) == is_saved(readings, sensor, sample)
+      }
+    }
+  }
+}
+
+// Whether it's what the saved readings give for this period.
+spec fn is_fresh(
+  summary: Summary,
+  readings: Readings,
+  from: Int,
+  to: Int,
+  threshold: Threshold,
+) -> Bool {
+  summary.tally.counted() == to - from and every timeline: Timeline {
+    if mirrors(timeline, readings, from, to) { summary.describes(timeline, from, to, threshold) }
+  }
+}
+
+spec fn is_silent(readings: Readings, from: Int, to: Int) -> Bool {
+  every sensor: Sensor {
+    every sample: Sample {
+      not (is_saved(readings, sensor, sample) and figures.touches(sensor, sample, from, to))
+    }
+  }
+}
+
+spec fn State.is_valid_at(self, hour: Int) -> Bool {
+  match @hours.row(hour) {
+    none => is_silent(@readings, hour, hour + hour_size)
+    some(Hour { summary: some(whole) }) =>
+      is_fresh(whole, @readings, hour, hour + hour_size, @threshold)
+    some(_) => true
+  }
+}
+
+// No settled hour is out of date, and no reading stands in an hour that has no row.
+spec fn State.is_valid(self) -> Bool {
+  every hour: Int {
+    if hour.floor_mod(hour_size) == 0 { @is_valid_at(hour) }
+  }
+}
+
+pub proof fn new_state_is_valid() { claim State {}.is_valid() }

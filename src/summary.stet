@@ -77,7 +77,7 @@ pub fn total(summaries: [Summary]) -> Summary {
 // Covers the seconds from `from` up to `to`, which is left out.
 pub fn summarize(timeline: Timeline, from: Int, to: Int, threshold: Threshold) -> Summary {
   require from <= to
-  claim result.tally.seconds() == to - from
+  claim result.tally.counted() == to - from
   claim result.describes(timeline, from, to, threshold)
 
   // The heat that the defrosts took back is subtracted.
@@ -207,7 +207,7 @@ fn tally_seconds(timeline: Timeline, from: Int, to: Int, threshold: Threshold) -
   require from <= to
 
   // Every second is counted once, and it's unknown exactly when it wasn't measured.
-  claim result.seconds() == to - from
+  claim result.counted() == to - from
   claim result.unknown_seconds == range_list(from, to).count(at => not is_measured(timeline, at))
 
   // Heat and electricity come from the very same seconds, which are the measured ones.

@@ -50,7 +50,15 @@ pub fn Tally.rooms(self) -> Totals {
 
 pub fn Tally.measured(self) -> Totals { @rooms().plus(@hot_water) }
 
-pub fn Tally.seconds(self) -> Int { @measured().seconds + @unknown_seconds }
+pub spec fn Tally.counted(self) -> Int {
+  @heating.seconds + @hot_water.seconds + @defrost.seconds + @standby.seconds + @unknown_seconds
+}
+
+pub fn Tally.seconds(self) -> Int {
+  claim result == @counted()
+
+  @measured().seconds + @unknown_seconds
+}
 
 pub fn Tally.add_unknown_seconds(edit self, count: Size) { @unknown_seconds += count }
 
@@ -85,7 +93,7 @@ pub fn Tally.add(edit self, other: Tally) {
     @in_mode(mode) == (old self).in_mode(mode).plus(other.in_mode(mode))
   }
 
-  claim @seconds() == (old self).seconds() + other.seconds()
+  claim @counted() == (old self).counted() + other.counted()
 
   @heating = @heating.plus(other.heating)
   @hot_water = @hot_water.plus(other.hot_water)
