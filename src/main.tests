@@ -281,6 +281,23 @@ test "whatever fails, a confirmed reading and a confirmed note are kept" {
   })
 }
 
+// The repeat changes nothing, so it has no write of its own to wait for.
+test "a repeated reading isn't confirmed while its first copy still waits for the disk" {
+  with_server(() => {
+    set_disk_fault(:slow(5s))
+    for board in ["first", "repeat"] {
+      udp_connect_to(board, 8091)
+      expect write_bytes(board, "{token} flow 12 {noon}", 1s).bytes().is_empty()
+    }
+
+    expect write_bytes("repeat", "", 30s).bytes() == "ok 1\n"
+    power_loss()
+    set_disk_fault(:ok)
+    start([])
+    expect line_of(ask("status"), "flow").starts_with("12.00")
+  })
+}
+
 test "notes are listed by date, survive a power failure and aren't overwritten" {
   with_server(() => {
     expect ask("notes") == "No settings change has been noted."

@@ -51,7 +51,9 @@ pub const database = saved_state.Database<State>.new()
 pub State is saved_state.Stored {
   fn rules(before: State, after: State, edit tx: saved_state.Tx) {
     readings_are_kept = after.readings.all_old_rows(before.readings, _ => false)
-    tx.guard_rule("a saved reading is never changed or removed", readings_are_kept)
+    kept_readings = tx.keeps_rule("a saved reading is never changed or removed", readings_are_kept)
+    proved require kept_readings
+
     if not tx.skips_proof {
       proved require if before.is_valid() { after.is_valid() }
     }
@@ -65,6 +67,16 @@ fn reach(sensor: Sensor) -> Int { alignment.influence(sensor) + restarts.history
 
 // A sensor has one reading a second at most, and the first to arrive is kept.
 pub fn State.record(edit self, reading: Reading) {
+  // It's added unless its second already has one, and nothing else is added or lost.
+  claim every sensor: Sensor {
+    every sample: Sample {
+      is_saved(@readings, sensor, sample)
+        == (is_saved(old @readings, sensor, sample)
+          or (Reading { sensor, sample } == reading
+            and (old @readings).row((sensor.name, sample.at)) is none))
+    }
+  }
+
   claim if (old self).is_valid() { @is_valid() }
 
   key: (Text, Int) = (reading.sensor.name, reading.sample.at)
@@ -200,6 +212,14 @@ pub fn State.set_threshold(edit self, threshold: Threshold) {
 
 // Returns false if the day has another note. Repeating a note is harmless, so it can be retried.
 pub fn State.add_note(edit self, date: Date, text: Str) -> Bool {
+  claim result == (@notes.row(date)?.text == text)
+  claim result or (old @notes).row(date) is not none
+
+  // No note is overwritten.
+  claim every day: Date {
+    if (old @notes).row(day) is some(note) { @notes.row(day) == note }
+  }
+
   if @notes.get(date) is some(note) { return note.text == text }
   @notes.insert(date, Note { text })
   true
@@ -207,6 +227,10 @@ pub fn State.add_note(edit self, date: Date, text: Str) -> Bool {
 
 // Returns false if the day has no note.
 pub fn State.forget_note(edit self, date: Date) -> Bool {
+  claim every day: Date {
+    @notes.row(day) == if day == date { none } else { (old @notes).row(day) }
+  }
+
   if not @notes.has(date) { return false }
   @notes.remove(date)
   true

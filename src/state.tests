@@ -1,4 +1,7 @@
 import random
+import system { FakeDisk }
+import server/rules
+import server/saved_state_disk
 import ./house
 
 const start = 1_800_000_000
@@ -53,6 +56,29 @@ test "a new threshold applies to hours that were already settled" {
   expect state.summarize(start, start + hour_size).tally.in_mode(:heating).seconds == 3600
   state.set_threshold(1001)
   expect state.summarize(start, start + hour_size).tally.in_mode(:standby).seconds == 3600
+}
+
+test "a change that alters or removes a saved reading is refused"
+    with Fs, Disk, FileInfo, FileControl = FakeDisk.new() {
+  removes = each(true, false)
+  with saved_state.Store = saved_state_disk.open_in(database, "data") {
+    sample = Sample { at: start, value: 1000 }
+    database.change(rules.no_caller(), (state, _) => state.record(Reading {
+      sensor: :flow,
+      sample,
+    }))
+
+    expect database.change(rules.no_caller(), (state, tx) => {
+      tx.skip_proof()
+      if removes {
+        state.readings.remove(("flow", start))
+      } else {
+        state.readings.put(("flow", start), 1)
+      }
+    }) fails _
+
+    expect store.read_state(database.state(), state => state.latest(:flow)) == sample
+  }
 }
 
 // ## The far edge of a reading's reach
