@@ -12,6 +12,14 @@ const min_heating_seconds = 3600
 pub data HeatingDay { date: Date, outdoor: Int, summary: Summary }
 
 pub fn select(days: [Day], today: Date) -> List<HeatingDay> {
+  // The temperature by which a day is paired is its own mean, over nearly all of a finished day.
+  claim every day in result {
+    days.has(Day { date: day.date, summary: day.summary })
+      and day.date < today
+      and day.summary.outdoor.mean() == day.outdoor
+      and 10 * day.summary.outdoor.seconds >= 9 * day.summary.tally.counted()
+  }
+
   days.filter(day => day.date < today and is_informative(day.summary)).map(day => {
     outdoor = day.summary.outdoor.mean() else panic("most of the day's weather is known")
     HeatingDay { date: day.date, outdoor, summary: day.summary }

@@ -16,6 +16,8 @@ fn Average.add(edit self, other: Average) {
 
 // In hundredths of a degree.
 pub fn Average.mean(self) -> Int? {
+  claim if result is some(mean) { 2 * (mean * @seconds - @sum).abs() <= @seconds }
+
   if @seconds > 0 { @sum.mul_div(1, @seconds, :half_even) } else { none }
 }
 

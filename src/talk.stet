@@ -72,6 +72,12 @@ fn status(saved: Frozen<State>, now: Int) -> Text {
 }
 
 fn compare(saved: Frozen<State>, now: Int) -> Text {
+  // A comparison is told of every note, so that it stops at the others.
+  claim before comparison.pairs_around(_, given, change) {
+    given.has(change)
+      and every date: Date { given.has(date) == (saved.notes.row(date) is not none) }
+  }
+
   changes = saved.notes.all().keys()
   if changes.is_empty() { return no_notes }
   days = history.usable_days(saved, none, now)
