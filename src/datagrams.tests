@@ -11,6 +11,8 @@ expect parse_reading("flow 1 1800000060", noon) == reading(:flow, noon + 60, 100
 expect parse_reading("flow 1 1800000061", noon) fails :in_the_future
 expect parse_reading("flow 1 1800000000000", noon) fails :in_the_future
 expect parse_reading("flow 1 946684800", noon) fails :too_early
+expect parse_reading("flow 1 1262300399", noon) fails :too_early
+expect parse_reading("flow 1 1262300400", noon) == reading(:flow, 1_262_300_400, 100)
 expect parse_reading("gas 1", noon) fails :unknown_sensor
 
 test "a faulty sensor's value is refused" {
@@ -21,14 +23,21 @@ test "a faulty sensor's value is refused" {
   ) fails :malformed
 }
 
+// These are README.md's.
+table range_of(sensor: Sensor) -> (Int, Int) {
+  :flow        => (0, 200)
+  :supply_pipe or :return_pipe or :radiator_pipe => (-30, 80)
+  :electricity => (0, 30_000)
+  :outdoor     => (-50, 60)
+}
+
 test "each sensor's range includes its ends, and nothing beyond them" {
   sensor = each(Sensor.all)
-  for value in [sensor.lowest, sensor.highest] {
-    expect parse_value(sensor, "{value}") == value * 100
-  }
+  (lowest, highest) = range_of(sensor)
+  for value in [lowest, highest] { expect parse_value(sensor, "{value}") == value * 100 }
 
-  expect parse_value(sensor, "{F64(sensor.lowest) - 0.01}") fails :out_of_range
-  expect parse_value(sensor, "{sensor.highest}.01") fails :out_of_range
+  expect parse_value(sensor, "{F64(lowest) - 0.01}") fails :out_of_range
+  expect parse_value(sensor, "{highest}.01") fails :out_of_range
 }
 
 test "a bad line doesn't spoil the others" {

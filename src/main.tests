@@ -332,6 +332,13 @@ test "a slip in a command leaves the connection open, and another protocol close
   })
 }
 
+test "a line of over 4,096 bytes closes the connection, and isn't run" {
+  with_server(() => {
+    expect write_bytes("long", "note today ".pad_end(4097, 'x') + "\n", 1s).is_closed()
+    expect ask("note today ".pad_end(4096, 'y')) == "ok"
+  })
+}
+
 test "a shutdown doesn't wait for an idle owner" {
   with_server(() => {
     expect ask("help").contains("forget DATE")

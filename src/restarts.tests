@@ -30,6 +30,19 @@ test "a few odd seconds as the compressor starts or stops don't change the verdi
   expect starts_in([(:defrost, 240), (:heating, 20), (:standby, 30), (:heating, 600)]) == (1, 0)
 }
 
+test "a run is judged by most of the three minutes next to the pause, and a tie isn't most" {
+  (before, after) = each((91, 91), (90, 91), (91, 90))
+  expect starts_in([
+    (:hot_water, 600),
+    (:heating, before),
+    (:hot_water, 180 - before),
+    (:standby, each(1, 899)),
+    (:hot_water, 180 - after),
+    (:heating, after),
+    (:hot_water, 600),
+  ]) == (1, if min(before, after) == 91 { 1 } else { 0 })
+}
+
 test "a gap in the readings isn't a restart, and doesn't make one needless" {
   expect starts_in([(:heating, 600), (none, 60), (:heating, 600)]) == (0, 0)
   expect starts_in([(:heating, 600), (:standby, 60), (none, 1), (:standby, 60), (:heating, 600)])
