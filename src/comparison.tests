@@ -145,3 +145,13 @@ test "a difference of under 3% is unclear, even if the COP is negative" {
   expect compare_plans(plan, [(:heating, 1), (:defrosting, each(49, 51))]).verdict() == :unclear
   expect compare_plans(plan, [(:heating, 1), (:defrosting, 20)]).verdict() == :better
 }
+
+test "each side adds up all of its own days" {
+  compared = Comparison([
+    Pair { before: day(0, 0, 1000), after: day(3, 0, 800) },
+    Pair { before: day(1, 0, 500), after: day(4, 0, 600) },
+  ])
+  expect compared.before.tally.rooms().electricity == 1_500_000
+  expect compared.after.tally.rooms().electricity == 1_400_000
+  expect (compared.pairs, compared.gains, compared.losses) == (2, 1, 1)
+}

@@ -1,3 +1,8 @@
+import time { Date }
+import ./heating_days { HeatingDay }
+import ./house
+import ./pages
+
 fn fit_of(days: [(Int, Int)]) -> Fit {
   fit(days.map(((degrees, watts)) => Point { outdoor: degrees * 100, watts: F64(watts) }))
 }
@@ -37,3 +42,35 @@ expect fit_of([(0, 900), (3, 600), (6, 300), (9, 0)]) fails :too_few_days(4)
 expect fit_of([(0, 900), (0, 800), (1, 700), (2, 600), (2, 500)]) fails :same_weather
 expect fit_of([(0, 700), (1, 700), (2, 700), (3, 700), (4, 700)]) fails :no_trend
 expect fit_of([(0, 100), (1, 200), (2, 300), (3, 400), (4, 500)]) fails :no_trend
+
+// Four days at 0 °C, and a warmer one that needs no heat.
+fn fit_with(warmer: Int, watts: F64) -> Fit {
+  fit(List.filled(4, Point { outdoor: 0, watts }) + [Point { outdoor: warmer, watts: 0.0 }])
+}
+
+test "a fit takes a span of 3 °C, and 1 W for each degree" {
+  expect is_near(fit_with(300, 3.03).watts_per_degree, 1.01)
+  expect fit_with(300, 2.97) fails :no_trend
+  expect fit_with(299, 900.0) fails :same_weather
+}
+
+// These are the scattered days above, with 345 W for each 1,000.
+fn page_from(coldest: Int) -> Text {
+  minutes = [5, 3, 4, 1, 2]
+  pages.heat_demand(List.filled_by(5, day => HeatingDay {
+    date: Date.from_day_number(20_000 + day),
+    outdoor: (coldest + day) * 100,
+    summary: house.summarize([(:heating, minutes[day]), (:resting, 10 - minutes[day])]),
+  }))
+}
+
+test "the owner reads the fit, with a warning if no day was as cold as -10 °C" {
+  expect page_from(1) == """
+    Fitted to 5 heating days, from 1.0 to 5.0 °C outdoors
+    Heat loss: 276 W for each degree colder
+    No heating needed above: 6.8 °C
+    Needed at -10 °C: 4.6 kW (colder than any day measured)
+    The temperature explains 64% of the variation between days.
+    """
+  expect page_from(-10).contains("Needed at -10 °C: 1.6 kW\n")
+}

@@ -31,3 +31,8 @@ test "a day counts if the rooms were heated for an hour" {
   day = day_of(house.readings(0, [(:heating, minutes), (:hot_water, 60), (:resting, 1380)]))
   expect select([day], saturday).is_empty() == (minutes < 60)
 }
+
+test "heat that moves in standby counts toward the demand" {
+  summary = house.summarize([(:heating, 5), (:coasting, 5)])
+  expect HeatingDay { date: friday, outdoor: 500, summary }.demand_watts() == (3450.0 + 690.0) / 2.0
+}

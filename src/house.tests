@@ -8,6 +8,7 @@ pub table Activity | flow: Int | supply: Int | back: Int | radiators: Int | watt
   heating          | 10        | 45          | 40        | 45             | 1000
   hot_water        | 10        | 55          | 50        | 30             | 1500
   defrosting       | 10        | 30          | 35        | 30             | 500
+  coasting         | 10        | 36          | 35        | 36             | 50
   resting          | 0         | 30          | 30        | 30             | 10
 }
 

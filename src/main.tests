@@ -231,6 +231,16 @@ test "a period has its first and last days, and no others" {
   })
 }
 
+test "today isn't a heating day until it's over" {
+  with_server(() => {
+    move_clock(11h)
+    send_day(15, 5, [(:heating, 23 * 60)])
+    expect ask("demand") == "No fit yet: it takes 5 heating days, and has 0."
+    move_clock(1h)
+    expect ask("demand") == "No fit yet: it takes 5 heating days, and has 1."
+  })
+}
+
 test "the status shows each sensor's newest reading, and whether it has gone silent" {
   with_server(() => {
     expect send("flow 14.5\noutdoor -3.2 {noon - 600}\nsupply_pipe 85")
