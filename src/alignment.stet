@@ -148,10 +148,9 @@ pub proof fn influence_is_enough(a: Timeline, b: Timeline, second: Int) {
   claim a.measurement(second) == b.measurement(second)
   claim a.value(:outdoor, second) == b.value(:outdoor, second)
 
-  prove every sensor: Sensor { a.sample(sensor, second) == b.sample(sensor, second) } by {
-    same_sample(a, b, sensor, second)
-  }
+  prove every sensor: Sensor { a.sample(sensor, second) == b.sample(sensor, second) }
 
+  // This second look back is why the pipes' influence is two lifetimes.
   if a.sample(:supply_pipe, second) is some(supply)
       and a.sample(:radiator_pipe, second) is some(radiator) {
     same_sample(a, b, :supply_pipe, min(supply.at, radiator.at))
@@ -166,7 +165,4 @@ proof fn same_sample(a: Timeline, b: Timeline, sensor: Sensor, second: Int) {
   }
 
   claim a.sample(sensor, second) == b.sample(sensor, second)
-
-  if a.sample(sensor, second) is some(sample) { prove b.stands(sensor, sample, second) }
-  if b.sample(sensor, second) is some(sample) { prove a.stands(sensor, sample, second) }
 }

@@ -117,8 +117,6 @@ pub proof fn only_nearby_samples_matter(
     last = to - 1
     only_nearby_samples_matter(a, b, from, last, threshold)
     same_shares(a, b, last, threshold)
-    one_more_second(a, from, last, threshold)
-    one_more_second(b, from, last, threshold)
   }
 }
 
@@ -136,7 +134,6 @@ proof fn same_shares(a: Timeline, b: Timeline, second: Int, threshold: Threshold
 
   recent = range_list(second - restarts.history, second)
   prove recent.map(at => mode_at(a, at, threshold)) == recent.map(at => mode_at(b, at, threshold))
-  prove start_at(a, second, threshold) == start_at(b, second, threshold)
 }
 
 // Whether a sample stands in any second that the period's figures look at.
@@ -164,14 +161,5 @@ pub proof fn silence_is_unknown(timeline: Timeline, from: Int, to: Int, threshol
     one_more_second(timeline, from, last, threshold)
     prove every at in last - restarts.history..=last { measured_at(timeline, at) is none }
     prove outdoor_at(timeline, last) is none
-    prove start_at(timeline, last, threshold) is none
-  }
-}
-
-pub proof fn totals_join(timeline: Timeline, from: Int, cut: Int, to: Int, threshold: Threshold) {
-  require from <= cut <= to
-  claim every figure: Figure {
-    total(figure, timeline, from, to, threshold)
-      == total(figure, timeline, from, cut, threshold) + total(figure, timeline, cut, to, threshold)
   }
 }

@@ -54,6 +54,7 @@ pub State is saved_state.Stored {
     kept_readings = tx.keeps_rule("a saved reading is never changed or removed", readings_are_kept)
     proved require kept_readings
 
+    // No change leaves an hour's summary out of date.
     if not tx.skips_proof {
       proved require if before.is_valid() { after.is_valid() }
     }
@@ -118,6 +119,7 @@ fn State.samples(self, sensor: Sensor, from: Int, to: Int) -> List<Sample> {
 fn State.timeline(self, from: Int, to: Int) -> Timeline {
   claim mirrors(result, @readings, from, to)
 
+  // A proof can't follow a read of the disk inside the closure that Timeline takes.
   samples = Sensor.all.map(sensor => @samples(sensor, from - reach(sensor), to))
   Timeline(sensor => samples[Int(sensor)])
 }
@@ -151,7 +153,6 @@ pub fn State.summarize(self, from: Int, to: Int) -> Summary {
 
   var total = Summary {}, start = from
   while start < to {
-    invariant from <= start <= max(from, to)
     invariant if @is_valid() { is_fresh(total, @readings, from, start, @threshold) }
 
     end = min(hour_of(start) + hour_size, to)
@@ -169,7 +170,6 @@ fn State.summarize_within_hour(self, from: Int, to: Int) -> Summary {
   proved require from < to <= hour_of(from) + hour_size
   claim if @is_valid() { is_fresh(result, @readings, from, to, @threshold) }
 
-  prove if @is_valid() { @is_valid_at(hour_of(from)) }
   match @hours.get(hour_of(from)) {
     none => {
       var silent = Summary {}

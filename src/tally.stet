@@ -50,6 +50,7 @@ pub fn Tally.rooms(self) -> Totals {
 
 pub fn Tally.measured(self) -> Totals { @rooms().plus(@hot_water) }
 
+// This is `seconds` for claims, where it can't overflow.
 pub spec fn Tally.counted(self) -> Int {
   @heating.seconds + @hot_water.seconds + @defrost.seconds + @standby.seconds + @unknown_seconds
 }

@@ -67,13 +67,4 @@ proof fn fresh_parts_join(
       and is_fresh(second, readings, cut, to, threshold) {
     is_fresh(joined, readings, from, to, threshold)
   }
-
-  if is_fresh(first, readings, from, cut, threshold)
-      and is_fresh(second, readings, cut, to, threshold) {
-    prove every timeline: Timeline {
-      if mirrors(timeline, readings, from, to) { joined.describes(timeline, from, to, threshold) }
-    } by {
-      figures.totals_join(timeline, from, cut, to, threshold)
-    }
-  }
 }
