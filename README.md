@@ -80,14 +80,29 @@ A restart is *needless* if the compressor rested for under 15 minutes between tw
 `demand` and `compare` use *heating days*: finished days with at least an hour of room heating, on which the mode and the outdoor temperature were each known 90% of the time. `compare` pairs days from before and after a change whose mean outdoor temperatures are at most 1 °C apart, closest first, and ignores the rest.
 
 ## What's proved, and what's tested
-Proved, of the functions that do the sums:
-- A sensor has a value in a second exactly when one of its readings still stands, and a second is measured exactly when all five indoor sensors have one.
-- Heat and electricity are added up over the same seconds, which are the measured ones.
-- Every second is counted once, in one mode or as unknown.
+Proved, from the saved readings to a period's totals (`State.summarize`, which every report calls for each of its days):
+- A sensor's value in a second is its latest reading, for as long as the table above says. A second is measured exactly when all five indoor sensors have one.
+- Every second is counted once, as unknown or in the mode that the list above gives it.
+- Heat follows the formula above. Heat and electricity are added up over the same seconds, which are the measured ones, and go to their second's mode.
 - A second of defrosting lowers the heat, overall and for the rooms, by the heat that it took back.
-- Paired days are at most 1 °C apart, and lie on either side of the change, with no other noted change on or between them.
+- The totals, with those for starts and temperatures, depend only on which readings are saved and on the threshold. No change leaves an hour's saved summary out of date, so it doesn't matter when, how often or in what order a reading came.
 - There are never more needless restarts than starts.
 
-Checked at run time, on every save: a saved reading is never changed or removed.
+Proved, of `compare`:
+- Paired days are at most 1 °C apart, each by its own mean over at least 90% of its time.
+- They lie on either side of the change, with no other noted change on or between them.
 
-The rest is only tested. That includes the heat formula, the choice of mode, which restarts are needless, the days' mean temperatures, the fit, the verdict, that similar days do get paired and none twice, and the way from saved readings through hourly summaries to a printed report. So is that late or repeated readings give the same figures, and that what's confirmed survives a crash, a power failure or a full disk. test/season.py checks the built server against the made-up house's true figures. It hasn't been tried on a real heat pump.
+Proved, of what's saved:
+- Recording a reading adds it, unless its sensor has one for that second. No change alters or removes a saved reading, which is also checked at run time, on every save.
+- Adding a note overwrites none, and forgetting one removes no other.
+
+The proofs take the store's tables on trust, and say nothing about a call that panics. The one about saved summaries starts from an empty notebook, and nothing checks them at run time. Summaries that the first release saved are thrown away and redone, and that release then refuses the data, so copy the folder first if you may go back.
+
+The rest is only tested:
+- Reading datagrams and commands, and which seconds make up a day or a period.
+- What makes a start, and which are needless.
+- The way from the days' totals to a printed page, including the COPs, the fit and the verdict.
+- Which days are heating days, and that similar days do get paired and none twice.
+- That what's confirmed survives a crash, a power failure or a full disk.
+
+test/season.py checks the built server against the made-up house's true figures. It hasn't been tried on a real heat pump.
