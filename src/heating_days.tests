@@ -36,3 +36,8 @@ test "heat that moves in standby counts toward the demand" {
   summary = house.summarize([(:heating, 5), (:coasting, 5)])
   expect HeatingDay { date: friday, outdoor: 500, summary }.demand_watts() == (3450.0 + 690.0) / 2.0
 }
+
+test "a summer day on which only the tank's own heater ran isn't a heating day" {
+  day = day_of(house.readings(0, [(:tank_heater, 90), (:resting, 1350)], outdoor: 21))
+  expect select([day], saturday).is_empty()
+}

@@ -10,6 +10,7 @@ pub table Activity | flow: Int | supply: Int | back: Int | radiators: Int | watt
   defrosting       | 10        | 30          | 35        | 30             | 500
   coasting         | 10        | 36          | 35        | 36             | 50
   resting          | 0         | 30          | 30        | 30             | 10
+  tank_heater      | 0         | 30          | 30        | 30             | 2000
 }
 
 // Every sensor reports once a minute. Each part of the plan lasts a number of minutes.
