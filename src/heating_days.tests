@@ -1,4 +1,6 @@
+import ./alignment { Measurement }
 import ./house
+import ./modes
 import ./sensors { Sensor }
 
 const friday: Date = Date { year: 2027, month: 1, day: 8 }
@@ -40,4 +42,51 @@ test "heat that moves in standby counts toward the demand" {
 test "a summer day on which only the tank's own heater ran isn't a heating day" {
   day = day_of(house.readings(0, [(:tank_heater, 90), (:resting, 1350)], outdoor: 21))
   expect select([day], saturday).is_empty()
+}
+
+// The heat pump draws `watts` for some hours, and the supply reads `rise` hundredths over the
+// return.
+fn day_with(hours: Int, watts: Int, flow: Int, rise: Int) -> Day {
+  running = Measurement {
+    flow: flow * 100,
+    supply_pipe: 3000 + rise,
+    return_pipe: 3000,
+    radiator_pipe: 3000 + rise,
+    radiator_gap: 0,
+    electricity: watts * 100,
+  }
+
+  resting = Measurement { ..running, flow: 0, electricity: 1000 }
+  var whole = Summary { outdoor: summary.Average { seconds: 86_400, sum: 0 } }
+  for second in 0..86_400 {
+    measured = if second < hours * 3600 { running } else { resting }
+    whole.tally.add_second(modes.classify(measured, 200), measured)
+  }
+
+  Day { date: friday, summary: whole }
+}
+
+type Hours = Int where 1 <= it <= 24
+type Watts = Int where 1500 <= it <= 6000
+type Flow = Int where 0 <= it <= 20
+type Offset = Int where -49 <= it <= 49
+type Percent = Int where 80 <= it <= 700
+
+test "no day is a heating day if its only heat is the thermometers' offset" (
+  hours: Hours,
+  watts: Watts,
+  flow: Flow,
+  offset: Offset,
+) {
+  expect select([day_with(hours, watts, flow, offset)], saturday).is_empty()
+}
+
+// Leaving out the poor days would flatter the setting that caused them.
+test "a day on which the rooms were warmed counts, even if a backup heater did it all" (
+  hours: Hours,
+  watts: Watts,
+  efficiency: Percent,
+) {
+  rise = watts * efficiency / (20 * 69)
+  expect select([day_with(hours, watts, 20, rise)], saturday).size == 1
 }
