@@ -77,7 +77,7 @@ Heat is flow × (supply − return) × 4.14 kJ for each litre and degree. The CO
 
 A restart is *needless* if the compressor rested for under 15 minutes between two spells of room heating.
 
-`demand` and `compare` use *heating days*: finished days with at least an hour of room heating, on which the mode and the outdoor temperature were each known 90% of the time. `compare` pairs days from before and after a change whose mean outdoor temperatures are at most 1 °C apart, closest first, and ignores the rest.
+`demand` and `compare` use *heating days*: finished days with at least an hour of room heating, at a COP of 0.5 or more, on which the mode and the outdoor temperature were each known 90% of the time. `compare` pairs days from before and after a change whose mean outdoor temperatures are at most 1 °C apart, closest first, and ignores the rest.
 
 ## What's proved, and what's tested
 Proved, from the saved readings to a period's totals (`State.summarize`, which every report calls for each of its days):

@@ -8,6 +8,10 @@ const min_percent_known = 90
 // This leaves out summer, and holidays with the heating off.
 const min_heating_seconds = 3600
 
+// A heater inside the tank also looks like room heating, but the water carries none of its heat.
+// Whatever does warm the rooms delivers about as much as it draws, or more.
+const min_percent_delivered = 50
+
 // `outdoor` is the day's mean, in hundredths of a degree.
 pub data HeatingDay { date: Date, outdoor: Int, summary: Summary }
 
@@ -28,8 +32,10 @@ pub fn select(days: [Day], today: Date) -> List<HeatingDay> {
 
 fn is_informative(summary: Summary) -> Bool {
   known = min(summary.tally.measured().seconds, summary.outdoor.seconds)
+  heating = summary.tally.in_mode(:heating)
   100 * known >= min_percent_known * summary.tally.seconds()
-    and summary.tally.in_mode(:heating).seconds >= min_heating_seconds
+    and heating.seconds >= min_heating_seconds
+    and 100 * heating.heat >= min_percent_delivered * heating.electricity
 }
 
 // The mean heat that went to the rooms, over the seconds that were measured.
