@@ -357,3 +357,22 @@ test "a shutdown doesn't wait for an idle owner" {
     expect since.exit_codes() == [0] and checkpoint().at - since.at < 1000
   })
 }
+
+// Whether the server starts with this token, and its reply to a reading that carries it.
+fn try_token(chosen: Str) -> (Bool, Text) {
+  since = checkpoint()
+  start(["SENSOR_TOKEN={chosen}"])
+  udp_connect_to("board", 8091)
+  reply = write_bytes("board", "{chosen} flow 1", 1s).bytes().utf8_lossy()
+  (since.output().contains("ready"), reply)
+}
+
+test "the server doesn't start with a token that has a space in it" {
+  with_server(() => {
+    send_sigterm()
+    since = checkpoint()
+    expect try_token("warm radiators in winter") == (false, "")
+    expect since.exit_codes() == [2]
+    expect since.was_logged("SENSOR_TOKEN") and not since.was_logged("radiators")
+  })
+}
