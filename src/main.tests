@@ -376,3 +376,14 @@ test "the server doesn't start with a token that has a space in it" {
     expect since.was_logged("SENSOR_TOKEN") and not since.was_logged("radiators")
   })
 }
+
+test "whatever character is in the token, a server that starts takes its readings" {
+  set_time_limit(120s)
+  with_server(() => {
+    for character in List.filled_by(127, code => Char(u8(code + 1))) + ['é', '\u{a0}', '\u{2028}'] {
+      (has_started, reply) = try_token("first-half{character}second-half")
+      expect has_started == (reply == "ok 1\n")
+      if character is '!'..='~' { expect has_started }
+    }
+  })
+}
