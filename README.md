@@ -27,7 +27,7 @@ The last one prints this, with a date three weeks ago:
     COP for the rooms           2.87   3.49
     It helped. The COP rose in 16 pairs, and fell in 0.
 
-For a real house, choose a random token of 16 characters or more, a new data folder, and `--sensors 0.0.0.0:7300`. The token isn't encrypted, so keep that port on your own network.
+For a real house, choose a random token of 16 characters or more with no spaces, a new data folder, and `--sensors 0.0.0.0:7300`. The token isn't encrypted, so keep that port on your own network.
 
 ## Sensors
 | Name | Measures | Range | A reading stands for |

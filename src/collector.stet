@@ -1,5 +1,6 @@
 // Takes the sensors' datagrams, and confirms each one once its readings are on disk.
 import net
+import settings
 import tasks
 import server/auth
 import server/config
@@ -16,6 +17,16 @@ const max_unsaved_datagrams = 64
 const whitespace = ascii_set(" \t\r\n")
 
 data Datagram { sender: net.Peer, bytes: List<u8>, arrived: Int }
+
+// A datagram's token ends at the first whitespace, so no sensor could send one that has any.
+pub fn read_token() -> config.Tokens {
+  if settings.secret("SENSOR_TOKEN") is some(token)
+      and token.expose().find_in(whitespace) is not none {
+    fail settings.invalid("SENSOR_TOKEN", "it can't have a space, a tab or a line break")
+  }
+
+  config.token_from_env("SENSOR_TOKEN", "sensors")
+}
 
 // Runs until it's canceled.
 pub fn run(socket: net.Socket, tokens: config.Tokens) {

@@ -39,7 +39,7 @@ fn serve(options: Options, tokens: config.Tokens) {
 fn main() {
   system.private_file_modes()  // The readings show when somebody is at home.
   options = cli.read<Options>("notebook")
-  tokens = config.token_from_env("SENSOR_TOKEN", "sensors")
+  tokens = collector.read_token()
   data: Path = options.data?.path() else "data"
   with saved_state.Store = saved_state_disk.open_in(database, data) {
     database.upkeep().run(() => serve(options, tokens))

@@ -381,8 +381,10 @@ test "whatever character is in the token, a server that starts takes its reading
   set_time_limit(120s)
   with_server(() => {
     for character in List.filled_by(127, code => Char(u8(code + 1))) + ['é', '\u{a0}', '\u{2028}'] {
+      since = checkpoint()
       (has_started, reply) = try_token("first-half{character}second-half")
       expect has_started == (reply == "ok 1\n")
+      expect has_started != since.exit_codes().has(2)
       if character is '!'..='~' { expect has_started }
     }
   })
