@@ -155,3 +155,13 @@ test "each side adds up all of its own days" {
   expect compared.after.tally.rooms().electricity == 1_400_000
   expect (compared.pairs, compared.gains, compared.losses) == (2, 1, 1)
 }
+
+// An ideal heat pump's electricity grows with the lift from the outdoor air to the radiators.
+fn ideal_day(number: Int, radiators: Int, outdoor: Int) -> HeatingDay {
+  day(number, outdoor, radiators - outdoor)
+}
+
+test "a degree of milder weather doesn't show that a change helped" {
+  pair = Pair { before: ideal_day(0, 3500, 1000), after: ideal_day(2, 3500, 1100) }
+  expect Comparison(List.filled(5, pair)).verdict() == :unclear
+}
