@@ -165,3 +165,25 @@ test "a degree of milder weather doesn't show that a change helped" {
   pair = Pair { before: ideal_day(0, 3500, 1000), after: ideal_day(2, 3500, 1100) }
   expect Comparison(List.filled(5, pair)).verdict() == :unclear
 }
+
+type Radiators = Int where 3000 <= it <= 5500
+type HeatingWeather = Int where -1000 <= it <= 1500
+type Drift = Int where -100 <= it <= 100
+
+// Five like days on each side. Those after the change are `drift` milder, and their radiators are
+// `lowered` by that much.
+fn ideal_verdict(radiators: Int, outdoor: Int, drift: Int, lowered: Int) -> Verdict {
+  days = List.filled_by(5, number => ideal_day(number, radiators, outdoor))
+    + List.filled_by(5, number => ideal_day(6 + number, radiators - lowered, outdoor + drift))
+  Comparison(pairs_around(days, [date(5)], date(5))).verdict()
+}
+
+test "the weather alone never decides a verdict, and doesn't hide a change of 10 °C" (
+  radiators: Radiators,
+  outdoor: HeatingWeather,
+  drift: Drift,
+) {
+  expect ideal_verdict(radiators, outdoor, drift, 0) == :unclear
+  expect ideal_verdict(radiators + 1000, outdoor, drift, 1000) == :better
+  expect ideal_verdict(radiators, outdoor, drift, -1000) == :worse
+}
