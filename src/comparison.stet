@@ -10,8 +10,12 @@ const max_gap = 100
 // The sign test in `verdict` can't be passed with fewer.
 pub const min_pairs = 5
 
-// One degree outdoors moves the efficiency by up to about 3%, so less may still be the weather.
+// A smaller gain in efficiency than this isn't a clear one.
 const min_gain = 0.03
+
+// What one degree of milder weather can gain by itself. It's the most with cool radiators on a mild
+// day: at 30 °C, going from 15 to 16 °C outdoors gains an ideal heat pump 7%.
+const max_gain_per_degree = 0.08
 
 pub data Pair { before: HeatingDay, after: HeatingDay }
 
@@ -93,8 +97,13 @@ fn efficiency(days: Summary) -> F64 {
   days.tally.rooms().efficiency() else panic("the compressor runs on a heating day")
 }
 
+fn outdoor_degrees(days: Summary) -> F64 {
+  F64(days.outdoor.mean() else panic("a heating day's weather is known")) / 100.0
+}
+
 fn is_clearly_better(days: Summary, others: Summary) -> Bool {
-  efficiency(days) - efficiency(others) > min_gain * efficiency(others).abs()
+  weather_gain = max_gain_per_degree * (outdoor_degrees(days) - outdoor_degrees(others))
+  efficiency(days) - efficiency(others) > max(min_gain, weather_gain) * efficiency(others).abs()
 }
 
 pub fn Comparison.verdict(self) -> Verdict {

@@ -166,6 +166,19 @@ test "a degree of milder weather doesn't show that a change helped" {
   expect Comparison(List.filled(5, pair)).verdict() == :unclear
 }
 
+test "the milder side has to win by 8% for each degree, and the colder side by 3%" {
+  (outdoor, watts, verdict) = each(
+    (100, 925, Verdict.better),
+    (100, 926, :unclear),
+    (50, 961, :better),
+    (50, 962, :unclear),
+    (-100, 970, :better),
+    (-100, 971, :unclear),
+  )
+  pair = Pair { before: day(0, 0), after: day(2, outdoor, watts) }
+  expect Comparison(List.filled(5, pair)).verdict() == verdict
+}
+
 type Radiators = Int where 3000 <= it <= 5500
 type HeatingWeather = Int where -1000 <= it <= 1500
 type Drift = Int where -100 <= it <= 100
