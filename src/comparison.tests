@@ -200,3 +200,24 @@ test "the weather alone never decides a verdict, and doesn't hide a change of 10
   expect ideal_verdict(radiators + 1000, outdoor, drift, 1000) == :better
   expect ideal_verdict(radiators, outdoor, drift, -1000) == :worse
 }
+
+fn page_of(before: Summary, after: Summary) -> Text {
+  pages.before_and_after(Comparison([
+    Pair {
+      before: HeatingDay { date: date(0), outdoor: 500, summary: before },
+      after: HeatingDay { date: date(2), outdoor: 500, summary: after },
+    },
+  ]))
+}
+
+test "a day that's a tenth unknown doesn't look like a saving" {
+  cycle = house.summarize([(:heating, 30), (:resting, 10), (:heating, 20)])
+  whole = summary.total(List.filled(10, cycle))
+  var partial = summary.total(List.filled(9, cycle))
+  partial.tally.add_unknown_seconds(3600)
+  expect page_of(whole, partial).contains("""
+    heat kWh a day            28.75  28.75
+    electricity kWh a day      8.35   8.35
+    needless restarts a day    10.0   10.0
+    """)
+}
