@@ -1,6 +1,7 @@
 import ./alignment { Measurement }
 import ./house
 import ./pages
+import ./sensors
 
 fn date(number: Int) -> Date { Date.from_day_number(20_000 + number) }
 
@@ -220,4 +221,23 @@ test "a day that's a tenth unknown doesn't look like a saving" {
     electricity kWh a day      8.35   8.35
     needless restarts a day    10.0   10.0
     """)
+}
+
+type GapStart = Int where 0 <= it <= 5000
+type GapSize = Int where 0 <= it <= 600
+
+test "no gap in a steady house's readings changes what a comparison prints" (
+  silent: sensors.Sensor,
+  from: GapStart,
+  size: GapSize,
+) {
+  readings = house.readings(0, [(:heating, 100)])
+  heard = readings.filter(reading => {
+    reading.sensor != silent or not (from <= reading.sample.at < from + size)
+  })
+
+  whole = summary.summarize(house.timeline(readings), 0, 6000, 200)
+  partial = summary.summarize(house.timeline(heard), 0, 6000, 200)
+  expect page_of(whole, partial) == page_of(whole, whole)
+  expect page_of(partial, whole) == page_of(whole, whole)
 }
