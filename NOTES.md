@@ -24,6 +24,6 @@
 - A period is cut off at the present, and its time before the first reading is unknown.
 - A fit takes five heating days that span 3 °C, and a demand that rises by at least 1 W for each degree colder.
 - A day has one note at most, and a future day has none. A comparison leaves that day out, and stops at the notes before and after it.
-- A comparison's figures for a day aren't scaled up for its unknown time, but the fit's are.
+- The fit and a comparison's figures for a day are scaled up for unknown time, as if it were like the measured time. A COP and the figures of `report` and `days` never are.
 - A verdict is about the COP for the rooms. It takes five pairs, one side winning by more than twice the square root of their number, and a difference of over 3%. If the winning side was milder, the difference also has to be over 8% for each degree that it was.
 - A line that isn't a command, or is over 4,096 bytes, closes the owner's connection.

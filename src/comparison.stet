@@ -93,6 +93,13 @@ pub fn Comparison.new(pairs: [Pair]) -> Comparison {
   }
 }
 
+// One side's mean for a day, given its total. Unknown time is taken to be like the measured time,
+// or a sensor's outage would look like a saving.
+pub fn Comparison.per_day(self, side: Summary, total: Int) -> F64 {
+  share_measured = F64(side.tally.measured().seconds) / F64(side.tally.seconds())
+  F64(total) / share_measured / F64(@pairs)
+}
+
 fn efficiency(days: Summary) -> F64 {
   days.tally.rooms().efficiency() else panic("the compressor runs on a heating day")
 }

@@ -15,7 +15,7 @@ fn fixed(number: F64, places: Int) -> Text { number.round_to(places).to_fixed(pl
 
 fn hours(seconds: Int) -> Text { fixed(F64(seconds) / 3600.0, 1) }
 
-fn kwh(millijoules: Int) -> Text { fixed(F64(millijoules) / 3.6e9, 2) }
+fn kwh(millijoules: F64) -> Text { fixed(millijoules / 3.6e9, 2) }
 
 fn degrees(average: Average) -> Text { fixed(F64(average.mean() else return "-") / 100.0, 1) }
 
@@ -69,7 +69,7 @@ pub fn report(days: [Day]) -> Text {
 }
 
 fn totals_row(label: Str, totals: Totals) -> List<Text> {
-  [label, hours(totals.seconds), kwh(totals.heat), kwh(totals.electricity)]
+  [label, hours(totals.seconds), kwh(F64(totals.heat)), kwh(F64(totals.electricity))]
 }
 
 pub fn diary(days: [Day]) -> Text {
@@ -83,8 +83,8 @@ pub fn diary(days: [Day]) -> Text {
       "{day.date}",
       hours(day.summary.tally.unknown_seconds),
       degrees(day.summary.outdoor),
-      kwh(measured.heat),
-      kwh(measured.electricity),
+      kwh(F64(measured.heat)),
+      kwh(F64(measured.electricity)),
       cop(measured),
       "{day.summary.starts.all}",
       "{day.summary.starts.needless}",
@@ -135,12 +135,16 @@ pub fn before_and_after(compared: Comparison) -> Text {
     ["{days.with_noun("pair", "pairs")} of similar days", "before", "after"],
     sides(compared, "outdoors °C", side => degrees(side.outdoor)),
     sides(compared, "radiators °C", side => degrees(side.radiators)),
-    sides(compared, "heat kWh a day", side => kwh(side.tally.rooms().heat / days)),
-    sides(compared, "electricity kWh a day", side => kwh(side.tally.rooms().electricity / days)),
+    sides(compared, "heat kWh a day", side => kwh(compared.per_day(side, side.tally.rooms().heat))),
+    sides(
+      compared,
+      "electricity kWh a day",
+      side => kwh(compared.per_day(side, side.tally.rooms().electricity)),
+    ),
     sides(
       compared,
       "needless restarts a day",
-      side => fixed(F64(side.starts.needless) / F64(days), 1),
+      side => fixed(compared.per_day(side, side.starts.needless), 1),
     ),
     sides(compared, "COP for the rooms", side => cop(side.tally.rooms())),
   ]
