@@ -94,7 +94,7 @@ Proved, of `compare`:
 
 Proved, of what's saved:
 - Recording a reading adds it, unless its sensor has one for that second. No change alters or removes a saved reading, which is also checked at run time, on every save.
-- Adding a note overwrites none, and forgetting one removes no other.
+- Adding a note overwrites none, and forgetting one removes no other. Recording a reading, summarizing an hour and setting the threshold leave the notes as they were.
 
 The proofs take the store's tables on trust, and say nothing about a call that panics. The one about saved summaries starts from an empty notebook, and nothing checks them at run time. Summaries that the first release saved are thrown away and redone, and that release then refuses the data, so copy the folder first if you may go back.
 

@@ -79,6 +79,7 @@ pub fn State.record(edit self, reading: Reading) {
   }
 
   claim if (old self).is_valid() { @is_valid() }
+  claim has_same_notes(self, old self)
 
   key: (Text, Int) = (reading.sensor.name, reading.sample.at)
   if @readings.has(key) { return }
@@ -194,6 +195,7 @@ pub fn State.hours_to_settle(self, now: Int) -> List<Int> {
 
 pub fn State.settle(edit self, hour: Int) {
   claim if (old self).is_valid() { @is_valid() }
+  claim has_same_notes(self, old self)
 
   @hours.put(hour, Hour { summary: @summarize_readings(hour, hour + hour_size) })
 }
@@ -202,6 +204,7 @@ pub fn State.settle(edit self, hour: Int) {
 pub fn State.set_threshold(edit self, threshold: Threshold) {
   claim @threshold == threshold
   claim if (old self).is_valid() { @is_valid() }
+  claim has_same_notes(self, old self)
 
   if threshold == @threshold { return }
   @threshold = threshold
@@ -240,6 +243,10 @@ pub fn State.forget_note(edit self, date: Date) -> Bool {
 
 spec fn is_saved(readings: Readings, sensor: Sensor, sample: Sample) -> Bool {
   readings.row((sensor.name, sample.at)) == sample.value
+}
+
+spec fn has_same_notes(a: State, b: State) -> Bool {
+  every day: Date { a.notes.row(day) == b.notes.row(day) }
 }
 
 spec fn has_just(timeline: Timeline, readings: Readings) -> Bool {
