@@ -44,6 +44,11 @@ test "a summer day on which only the tank's own heater ran isn't a heating day" 
   expect select([day], saturday).is_empty()
 }
 
+test "the hot water's heat doesn't make that day a heating day" {
+  plan = [(house.Activity.hot_water, 120), (:tank_heater, 90), (:resting, 1230)]
+  expect select([day_of(house.readings(0, plan, outdoor: 21))], saturday).is_empty()
+}
+
 // The heat pump draws `watts` for some hours, and the supply reads `rise` hundredths over the
 // return.
 fn day_with(hours: Int, watts: Int, flow: Int, rise: Int) -> Day {

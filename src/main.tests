@@ -5,7 +5,7 @@ import server/scenarios {
   write_bytes,
 }
 import ./house
-import ./sensors { Reading }
+import ./sensors { Reading, Sensor }
 
 with scenarios
 
@@ -215,6 +215,15 @@ test "each comparison stops at the other notes, and is about the rooms" {
   })
 }
 
+test "a comparison reaches back to earlier winters" {
+  set_time_limit(120s)
+  with_server(() => {
+    for day in [8 - 2 * 365, 12] { send_day(day, 5, winter_day(3)) }
+    expect ask("note 2026-07-01 new radiators") == "ok"
+    expect ask("compare").contains("1 pair of similar days")
+  })
+}
+
 test "a period has its first and last days, and no others" {
   set_time_limit(120s)
   with_server(() => {
@@ -253,6 +262,16 @@ test "the status shows each sensor's newest reading, and whether it has gone sil
     expect line_of(status, "flow") == "14.50 L/min 2027-01-15 12:00:00 silent"
     expect line_of(status, "outdoor") == "-3.20 °C 2027-01-15 11:50:00 ok"
     expect line_of(status, "supply_pipe") == "- °C never heard from"
+  })
+}
+
+test "every line that a reply counts is saved, however many others are refused" {
+  with_server(() => {
+    refused = "flow -1\n".repeat(each(0, 1, 100))
+    reply = send(Sensor.all.map(sensor => "{refused}{sensor.name} 7\n").join(""))
+    expect reply.words().list()[..2] == ["ok", "6"]
+    status = ask("status")
+    for sensor in Sensor.all { expect line_of(status, sensor.name).starts_with("7.00") }
   })
 }
 
