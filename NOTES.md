@@ -5,6 +5,12 @@
 - **What makes a restart needless?** Here: the compressor stops heating the rooms, and starts heating them again less than 15 minutes later.
 - **How similar is "similar"?** Here: two whole days whose mean outdoor temperatures are at most 1 °C apart.
 - **Who pays for defrosting and standby?** Here: room heating, even if the ice formed while the tank was heated.
+- **Is a meter that says 0 still measuring?** Here: yes. So an electricity meter that's stuck at 0 W raises the COP, and can make a change seem to help. A stuck flow meter lowers it. The alternative is to call such seconds unknown, which is wrong for a meter that really shows 0 W at rest.
+- **Does the tank have a heater of its own on this meter?** Here: power with no flow is room heating, unless the radiators' pipe differs from the supply. That lowers the COP for the rooms, and counts as a start. The alternative is to call it hot water, which would hide a broken flow meter.
+- **Does the heat pump ever cool the house?** Here: no, so cooling counts as defrosting, and is subtracted. The alternative is a mode for it, chosen by the outdoor temperature.
+- **How closely does the radiators' thermometer follow the supply's?** Here: within 3 °C while the rooms are heated. One that lags by a minute, or reads low, turns room heating into hot water and hides needless restarts. The alternative is a signal from the valve, or a limit that the owner sets.
+- **Do the supply's and the return's thermometers agree?** Here: they're taken to. An offset of 0.3 °C can move the COP by a tenth of its value. The alternative is a correction that the owner sets.
+- **Should a second, different value for the same second be refused?** Here: it gets `ok`, and is dropped. So a log that was loaded in the wrong unit seems to be mended when it's sent again, and isn't. The alternatives are to refuse the line, or to let it replace the first.
 
 ## Rules that must always hold
 1. My efficiency counts only the seconds in which both heat and electricity were measured.

@@ -48,7 +48,7 @@ A datagram has the token, and then lines of `NAME VALUE [UNIX_SECONDS]`. A readi
 
 | Reply | Meaning |
 |-|-|
-| `ok 3` | All three readings are on disk |
+| `ok 3` | All three readings are on disk. If a sensor already had one for that second, the earlier one is kept |
 | `ok 2 refused 1 line 3 out_of_range` | The good lines are on disk, and it names the first bad one. The other reasons are `malformed`, `unknown_sensor`, `too_early` and `in_the_future` |
 | `retry` | Saving failed, so send it again |
 | nothing | The token is wrong, or a datagram was lost |
