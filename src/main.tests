@@ -408,3 +408,88 @@ test "whatever character is in the token, a server that starts takes its reading
     }
   })
 }
+
+// ## A meter that says 0 W
+
+const last_year = 1_768_435_200  // 2026-01-15 01:00 in the Netherlands
+
+// Sends two hours of the indoor sensors, a minute apart. By default, the water carries 4,140 W.
+fn send_two_hours(watts_in: fn(Int) -> Int?, flow_in: fn(Int) -> Int, return_pipe: Str = "35") {
+  var lines = List<Text>()
+  for minute in 0..120 {
+    at = last_year + 60 * minute
+    lines.push("flow {flow_in(minute)} {at}")
+    lines.push("supply_pipe 40 {at}")
+    lines.push("return_pipe {return_pipe} {at}")
+    lines.push("radiator_pipe 40 {at}")
+    if watts_in(minute) is some(watts) { lines.push("electricity {watts} {at}") }
+  }
+
+  expect send(lines.join("\n")) == "ok {lines.size}"
+}
+
+const stuck_report: Str = """
+  2026-01-15 to 2026-01-15
+  mode          hours  heat kWh  electricity kWh
+  room heating    1.0      4.14             1.38
+  hot water       0.0      0.00             0.00
+  defrost         0.0      0.00             0.00
+  standby         0.1      0.21             0.00
+  all measured    1.1      4.35             1.38
+  unknown        23.0
+  COP: 3.15 overall, 3.15 for the rooms, - for hot water
+  Starts: 0, of which 0 needless
+  Mean °C: - outdoors, 40.0 to the radiators
+  """
+
+test "a meter that sticks at 0 W counts for three minutes, and still shows in the status" {
+  with_server(() => {
+    send_two_hours(minute => if minute < 60 { 1380 } else { 0 }, _ => 12)
+    expect ask("report 2026-01-15") == stuck_report
+    expect line_of(ask("status"), "electricity") == "0.00 W 2026-01-15 02:59:00 silent"
+  })
+}
+
+test "0 W is believed while the water carries under 1,000 W" {
+  with_server(() => {
+    send_two_hours(_ => 0, _ => 10, return_pipe: "38.56")
+    expect line_of(ask("report 2026-01-15"), "standby") == "2.0 2.00 0.00"
+  })
+}
+
+test "0 W isn't believed while the water carries 1,000 W, in either direction" {
+  return_pipe: Str = each("38.55", "41.45")
+  with_server(() => {
+    send_two_hours(_ => 0, _ => 10, return_pipe)
+    expect line_of(ask("report 2026-01-15"), "unknown") == "24.0"
+  })
+}
+
+test "a meter that really shows 0 W at rest is believed" {
+  with_server(() => {
+    send_two_hours(
+      minute => if minute % 15 < 10 { 1380 } else { 0 },
+      minute => if minute % 15 < 12 { 12 } else { 0 },
+    )
+
+    report = ask("report 2026-01-15")
+    expect line_of(report, "Starts:") == "7, of which 7 needless"
+    expect line_of(report, "COP:") == "3.60 overall, 3.60 for the rooms, - for hot water"
+  })
+}
+
+test "a late reading above 0 W has a later zero believed, in an hour that was settled" {
+  with_server(() => {
+    send_two_hours(
+      minute => if minute < 59 { 1380 } else if minute > 59 { 0 } else { none },
+      _ => 12,
+    )
+    expect line_of(ask("report 2026-01-15"), "COP:").starts_with("3.10 overall")
+
+    wait(3m)
+    power_loss()
+    start([])
+    expect send("electricity 1380 {last_year + 3540}", "meter") == "ok 1"
+    expect ask("report 2026-01-15", "later") == stuck_report
+  })
+}
