@@ -31,7 +31,7 @@ pub spec fn Timeline.has(self, sensor: Sensor, sample: Sample) -> Bool {
 }
 
 // Whether this is the sensor's latest sample, and its time isn't up. The times are README.md's.
-spec fn Timeline.stands(self, sensor: Sensor, sample: Sample, second: Int) -> Bool {
+pub spec fn Timeline.stands(self, sensor: Sensor, sample: Sample, second: Int) -> Bool {
   @has(sensor, sample)
     and 0 <= second - sample.at < 60 * (if sensor is :outdoor { 30 } else { 2 })
     and every other: Sample { not (@has(sensor, other) and sample.at < other.at <= second) }
@@ -92,6 +92,21 @@ spec fn Timeline.pipes_apart(self, second: Int) -> Int? {
   max(supply, radiator) - min(supply, radiator)
 }
 
+// In either direction, by README.md's 4,140 J for each litre and degree.
+spec fn Timeline.carries_a_kilowatt(self, second: Int) -> Bool {
+  flow = @value(:flow, second) else return false
+  supply = @value(:supply_pipe, second) else return false
+  back = @value(:return_pipe, second) else return false
+  (flow * (supply - back) * 4_140).abs() >= 1_000 * (100 * 100 * 60)
+}
+
+// This is README.md's rule for a reading of the electricity meter.
+pub spec fn Timeline.is_disbelieved(self, meter: Sample) -> Bool {
+  meter.value == 0 and @carries_a_kilowatt(meter.at) and every other: Sample {
+    not (@has(:electricity, other) and other.value > 0 and 1 <= meter.at - other.at <= 180)
+  }
+}
+
 // The radiators' pipe is needed even in standby. Otherwise its failure would hide only the useful
 // seconds, and the efficiency would seem to fall.
 pub fn Timeline.measurement(self, second: Int) -> Measurement? {
@@ -100,7 +115,8 @@ pub fn Timeline.measurement(self, second: Int) -> Measurement? {
       and @value(:supply_pipe, second) is not none
       and @value(:return_pipe, second) is not none
       and @value(:radiator_pipe, second) is not none
-      and @value(:electricity, second) is not none)
+      and @sample(:electricity, second) is some(meter)
+      and not @is_disbelieved(meter))
 
   // Each field is its own sensor's latest value.
   claim if result is some(measured) {
@@ -129,6 +145,17 @@ pub fn Timeline.measurement(self, second: Int) -> Measurement? {
     radiator_gap: @radiator_gap(supply, radiator),
     electricity: try @value(:electricity, second),
   }
+}
+
+// Steady heat never counts once the meter has shown nothing but 0 W for five minutes, whatever the
+// sensors' rates.
+pub proof fn heat_is_never_free_for_long(timeline: Timeline, second: sensors.Second) {
+  require every at in second - 120..=second { timeline.carries_a_kilowatt(at) }
+  require every sample: Sample {
+    if timeline.has(:electricity, sample) and 0 <= second - sample.at < 300 { sample.value == 0 }
+  }
+
+  claim timeline.measurement(second) is none
 }
 
 // Whether the two have the same samples, of those that can affect the seconds from `from` to `to`.

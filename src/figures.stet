@@ -99,6 +99,23 @@ pub proof fn defrosts_subtract(timeline: Timeline, from: Int, to: Int, threshold
     >= total(:seconds(:defrost), timeline, from, to, threshold)
 }
 
+pub proof fn disbelieved_seconds_are_unknown(
+  timeline: Timeline,
+  meter: Sample,
+  second: Int,
+  threshold: Threshold,
+) {
+  require timeline.stands(:electricity, meter, second) and timeline.is_disbelieved(meter)
+
+  // Starts are judged by this too.
+  claim mode_at(timeline, second, threshold) is none
+  claim share(:unknown_seconds, timeline, second, threshold) == 1
+  claim every mode: Mode {
+    share(:heat(mode), timeline, second, threshold) == 0
+      and share(:electricity(mode), timeline, second, threshold) == 0
+  }
+}
+
 // No other sample can change a period's figures.
 pub proof fn only_nearby_samples_matter(
   a: Timeline,

@@ -33,6 +33,29 @@ test "a sensor's silence doesn't change the efficiency" {
   expect tally.measured().efficiency() == 3.45
 }
 
+type Minute = Int where 0 <= it <= 30
+
+test "whenever the meter sticks at 0 W, no more than three minutes of a run look free" (
+  from: Minute,
+  size: Minute,
+) {
+  var readings =
+    house.readings(0, [(:heating, 10), (:defrosting, 8), (:hot_water, 10), (:heating, 42)])
+  for edit reading in readings {
+    if reading.sensor is :electricity and from <= reading.sample.at / 60 < from + size {
+      reading.sample.value = 0
+    }
+  }
+
+  Summary { tally, starts, .. } = summarize(house.timeline(readings), 0, 70 * 60, 200)
+  free = if from == 0 { 0 } else { min(size, 3) }
+  expect tally.in_mode(:standby).seconds == 60 * free
+  expect tally.unknown_seconds == 60 * (size - free)
+
+  // Only a gap that's short enough to pass for a rest ends in a start.
+  expect starts.all == if 0 < size <= free { 1 } else { 0 }
+}
+
 test "a supply that has just warmed is room heating, until the radiators' pipe reports again" {
   timeline = Timeline(sensor => match sensor {
     :supply_pipe => [Sample { at: 0, value: 3000 }, Sample { at: 10, value: 5000 }]
