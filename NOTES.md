@@ -5,7 +5,6 @@
 - **What makes a restart needless?** Here: the compressor stops heating the rooms, and starts heating them again less than 15 minutes later.
 - **How similar is "similar"?** Here: two whole days whose mean outdoor temperatures are at most 1 °C apart.
 - **Who pays for defrosting and standby?** Here: room heating, even if the ice formed while the tank was heated.
-- **Is a meter that says 0 still measuring?** Here: yes. So an electricity meter that's stuck at 0 W raises the COP, and can make a change seem to help. A stuck flow meter lowers it. The alternative is to call such seconds unknown, which is wrong for a meter that really shows 0 W at rest.
 - **Does the tank have a heater of its own on this meter?** Here: power with no flow is room heating, unless the radiators' pipe differs from the supply. That lowers the COP for the rooms, and counts as a start. The alternative is to call it hot water, which would hide a broken flow meter.
 - **Does the heat pump ever cool the house?** Here: no, so cooling counts as defrosting, and is subtracted. The alternative is a mode for it, chosen by the outdoor temperature.
 - **How closely does the radiators' thermometer follow the supply's?** Here: within 3 °C while the rooms are heated. One that lags by a minute, or reads low, turns room heating into hot water and hides needless restarts. The alternative is a signal from the valve, or a limit that the owner sets.
@@ -19,6 +18,7 @@
 4. My settings are compared only across similar outdoor temperatures.
 5. A reading that comes late, twice or out of order gives me the same figures as one that came once, on time.
 6. A reading or a note that the server has confirmed is never lost.
+7. No second in which a disbelieved 0 W stands adds heat or electricity to any figure, whenever and in whatever order the readings came.
 
 ## Other rules
 - A sensor has one reading a second at most. If two different values come for one second, the first to arrive is kept and both get `ok`, which is the one exception to rules 5 and 6. Rule 5 also needs the reading to carry its own time.
@@ -27,6 +27,7 @@
 - The heat formula is for plain water, with no glycol and no correction for a thermometer's offset.
 - Heat that moves during standby counts, in either direction. A backup heater can't be told from the compressor.
 - A start is a running second that follows a standby second, and is counted three minutes later. It's needless only if most of the three minutes before the pause and after it were room heating (or most of a shorter run), and no second of the pause is unknown.
+- The mean outdoor temperature includes unknown seconds, even those of a disbelieved 0 W.
 - A period is cut off at the present, and its time before the first reading is unknown.
 - A fit takes five heating days that span 3 °C, and a demand that rises by at least 1 W for each degree colder.
 - A day has one note at most, and a future day has none. A comparison leaves that day out, and stops at the notes before and after it.

@@ -69,11 +69,17 @@ Connect to `--port` from the same machine, which needs no sign-in. A command is 
 ## What the figures mean
 Heat is flow × (supply − return) × 4.14 kJ for each litre and degree. The COP is heat delivered per unit of electricity, and the COP "for the rooms" covers everything but hot water. Each second gets the first of these that fits:
 
-1. **Unknown,** if any sensor but `outdoor` has no reading that stands.
+1. **Unknown,** if any sensor but `outdoor` has no reading that stands, or the electricity meter's is a 0 W that isn't believed.
 2. **Standby,** if it draws less than the threshold. That's 200 W until you change it, and a change applies to the past too.
 3. **Defrost,** if water flows, and leaves at least 0.5 °C colder than it came.
 4. **Hot water,** if the radiators' pipe is more than 3 °C from the supply. The two are also compared as they stood at the older of their latest readings, if both had a value then, and the smaller difference counts. So if both say 30 °C, and the supply says 50 °C ten seconds later, it's room heating until the radiators' pipe reports again.
 5. **Room heating.**
+
+A meter that's stuck at 0 W would make the heat look free. So a reading of exactly 0 W, after rounding to hundredths, *isn't believed* if both of these hold:
+- In the reading's own second, the flow, the supply and the return each have a value, and the water carries at least 1,000 W of heat, in either direction.
+- The meter has no reading above 0 W dated 1 to 180 seconds before it. This spares a meter that really shows 0 W at rest, while the last heat runs out after a stop.
+
+Such a reading is still confirmed and kept, and `status` shows it. The rule has its limits: the first three minutes still count, and a meter that's stuck at another value, or a stuck flow meter, isn't noticed.
 
 A restart is *needless* if the compressor rested for under 15 minutes between two spells of room heating.
 
@@ -81,7 +87,8 @@ A restart is *needless* if the compressor rested for under 15 minutes between tw
 
 ## What's proved, and what's tested
 Proved, from the saved readings to a period's totals (`State.summarize`, which every report calls for each of its days):
-- A sensor's value in a second is its latest reading, for as long as the table above says. A second is measured exactly when all five indoor sensors have one.
+- A sensor's value in a second is its latest reading, for as long as the table above says. A second is measured exactly when all five indoor sensors have one, and the meter's is believed.
+- A second in which a disbelieved 0 W stands is unknown, and adds no heat or electricity to any total.
 - Every second is counted once, as unknown or in the mode that the list above gives it.
 - Heat follows the formula above. Heat and electricity are added up over the same seconds, which are the measured ones, and go to their second's mode.
 - A second of defrosting lowers the heat, overall and for the rooms, by the heat that it took back.
@@ -96,7 +103,7 @@ Proved, of what's saved:
 - Recording a reading adds it, unless its sensor has one for that second. No change alters or removes a saved reading, which is also checked at run time, on every save.
 - Adding a note overwrites none, and forgetting one removes no other. Recording a reading, summarizing an hour and setting the threshold leave the notes as they were.
 
-The proofs take the store's tables on trust, and say nothing about a call that panics. The one about saved summaries starts from an empty notebook, and nothing checks them at run time. Summaries that the first release saved are thrown away and redone, and that release then refuses the data, so copy the folder first if you may go back.
+The proofs take the store's tables on trust, and say nothing about a call that panics. The one about saved summaries starts from an empty notebook, and nothing checks them at run time. Summaries that an earlier release saved are thrown away and redone, and that release then refuses the data, so copy the folder first if you may go back.
 
 The rest is only tested:
 - Reading datagrams and commands, and which seconds make up a day or a period.

@@ -1,5 +1,11 @@
 // Lines up sensors that report at different rates, so that each second has one value from each.
 import ./sensors { Hundredths, Sample, Sensor }
+import ./water
+
+// The water only carries this much heat, in either direction, if the compressor runs or has just
+// stopped. The last heat takes up to `run_out` seconds to leave.
+const min_running_watts = 1_000
+const run_out = 180
 
 // One sensor's samples, oldest first.
 pub data Series { samples: List<Sample> }
@@ -18,6 +24,14 @@ fn Series.standing_at(self, second: Int, lifetime: Int) -> Sample? {
   taken = @samples.partition_point(sample => sample.at <= second)
   latest = try @samples[..taken].last()
   if second - latest.at < lifetime { latest } else { none }
+}
+
+// Covers the seconds from `from` up to `to`, which is left out.
+fn Series.has_positive_sample(self, from: Int, to: Int) -> Bool {
+  claim result == any sample in @samples { from <= sample.at < to and sample.value > 0 }
+
+  earlier = @samples[..@samples.partition_point(sample => sample.at < to)]
+  earlier[earlier.partition_point(sample => sample.at < from)..].any(sample => sample.value > 0)
 }
 
 pub type Timeline { series: List<Series> } where series.size == Sensor.all.size
@@ -66,13 +80,28 @@ fn Timeline.radiator_gap(self, supply: Sample, radiator: Sample) -> Int {
   min(gap, (supply_then - radiator_then).abs())
 }
 
-// For how many seconds a sample can affect what's measured. `radiator_gap` looks at the sample that
-// stood when the other pipe's was taken, which may itself be nearly a lifetime old.
+// An electricity meter that's stuck at 0 W would make the heat look free.
+fn Timeline.believes(self, meter: Sample) -> Bool {
+  claim result == not @is_disbelieved(meter)
+
+  if meter.value != 0 { return true }
+  flow = @value(:flow, meter.at) else return true
+  supply = @value(:supply_pipe, meter.at) else return true
+  back = @value(:return_pipe, meter.at) else return true
+  water.milliwatts(flow, supply, back).abs() < min_running_watts * 1000
+    or @series[Int(Sensor.electricity)].has_positive_sample(meter.at - run_out, meter.at)
+}
+
+// For how many seconds a sample can affect what's measured. `radiator_gap` and `believes` look back
+// from when another sample was taken, and that one may itself be nearly a lifetime old.
 pub fn influence(sensor: Sensor) -> Int {
-  if sensor is :supply_pipe | :radiator_pipe {
-    Sensor.supply_pipe.lifetime + Sensor.radiator_pipe.lifetime
-  } else {
-    sensor.lifetime
+  meter = Sensor.electricity.lifetime
+  match sensor {
+    :flow | :return_pipe => sensor.lifetime + meter
+    :supply_pipe => sensor.lifetime + max(meter, Sensor.radiator_pipe.lifetime)
+    :radiator_pipe => sensor.lifetime + Sensor.supply_pipe.lifetime
+    :electricity => run_out + meter
+    :outdoor => sensor.lifetime
   }
 }
 
@@ -137,13 +166,15 @@ pub fn Timeline.measurement(self, second: Int) -> Measurement? {
 
   supply = try @sample(:supply_pipe, second)
   radiator = try @sample(:radiator_pipe, second)
+  meter = try @sample(:electricity, second)
+  if not @believes(meter) { return none }
   Measurement {
     flow: try @value(:flow, second),
     supply_pipe: supply.value,
     return_pipe: try @value(:return_pipe, second),
     radiator_pipe: radiator.value,
     radiator_gap: @radiator_gap(supply, radiator),
-    electricity: try @value(:electricity, second),
+    electricity: meter.value,
   }
 }
 
@@ -183,6 +214,17 @@ pub proof fn influence_is_enough(a: Timeline, b: Timeline, second: Int) {
     same_sample(a, b, :supply_pipe, min(supply.at, radiator.at))
     same_sample(a, b, :radiator_pipe, min(supply.at, radiator.at))
   }
+
+  if a.sample(:electricity, second) is some(meter) { same_belief(a, b, meter, second) }
+}
+
+proof fn same_belief(a: Timeline, b: Timeline, meter: Sample, second: Int) {
+  require a.agrees(b, second, second + 1) and 0 <= second - meter.at < Sensor.electricity.lifetime
+  claim a.is_disbelieved(meter) == b.is_disbelieved(meter)
+
+  same_sample(a, b, :flow, meter.at)
+  same_sample(a, b, :supply_pipe, meter.at)
+  same_sample(a, b, :return_pipe, meter.at)
 }
 
 proof fn same_sample(a: Timeline, b: Timeline, sensor: Sensor, second: Int) {

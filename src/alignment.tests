@@ -49,3 +49,45 @@ test "a thermometer that's only slower doesn't make a gap, but a pipe that stays
   expect gap_at(62, 3000) == 2000
   expect gap_at(62, each(4699, 5301)) == 301
 }
+
+// ## A meter that says 0 W
+
+// The meter says 0 W at second 1000, after any readings in `earlier`. The water is warmed by 5 °C.
+fn with_zero(flow: [Sample], earlier: [Sample]) -> Timeline {
+  Timeline(sensor => match sensor {
+    :flow => copy flow
+    :electricity => earlier + [Sample { at: 1000, value: 0 }]
+    :return_pipe => [Sample { at: 1000, value: 3500 }]
+    else => [Sample { at: 1000, value: 4000 }]
+  })
+}
+
+test "any reading above 0 W has a zero believed for up to 180 seconds after it" {
+  age = each(1, 180, 181)
+  value = each(0, 1)
+  timeline = with_zero([Sample { at: 1000, value: 1200 }], [Sample { at: 1000 - age, value }])
+  expect (timeline.measurement(each(1000, 1119)) is not none) == (age <= 180 and value > 0)
+}
+
+test "a zero is judged by the heat in its own second, for as long as it stands" {
+  starting = with_zero([Sample { at: 1000, value: 0 }, Sample { at: 1001, value: 1200 }], [])
+  stopping = with_zero([Sample { at: 1000, value: 1200 }, Sample { at: 1001, value: 0 }], [])
+  second = each(1000, 1001, 1119)
+  expect starting.measurement(second) is not none
+  expect stopping.measurement(second) is none
+}
+
+test "a zero is believed if its own second's heat isn't known" {
+  late = each(Sensor.flow, :supply_pipe, :return_pipe, :radiator_pipe)
+  timeline = Timeline(sensor => {
+    value = match sensor {
+      :electricity => 0
+      :return_pipe => 3500
+      else => 4000
+    }
+
+    [Sample { at: if sensor == late { 1001 } else { 1000 }, value }]
+  })
+
+  expect (timeline.measurement(1001) is not none) == (late is not :radiator_pipe)
+}

@@ -11,6 +11,7 @@ pub table Activity | flow: Int | supply: Int | back: Int | radiators: Int | watt
   coasting         | 10        | 36          | 35        | 36             | 50
   resting          | 0         | 30          | 30        | 30             | 10
   tank_heater      | 0         | 30          | 30        | 30             | 2000
+  stuck_meter      | 10        | 45          | 40        | 45             | 0
 }
 
 // Every sensor reports once a minute. Each part of the plan lasts a number of minutes.

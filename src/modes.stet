@@ -1,5 +1,6 @@
 // What the heat pump did in one second, and how much heat that moved.
 import ./alignment { Measurement }
+import ./water
 
 pub table Mode | title: Str {
   heating      | "room heating"
@@ -15,19 +16,13 @@ pub type Threshold = Int where 1 <= it <= 30_000
 const min_defrost_drop = 50
 const max_radiator_gap = 300
 
-// A litre of water at 45 °C holds 4,140 J a degree, so one litre a minute carries 69 W a degree.
-const watts_per_flow_and_degree = 69
-
 // In millijoules. It's negative when the water leaves the heat pump colder than it came.
 pub fn heat(measured: Measurement) -> Int {
   // This is README.md's formula, with its 4,140 J for each litre and degree.
   claim result
     == measured.flow * (measured.supply_pipe - measured.return_pipe) * 4_140_000 / (100 * 100 * 60)
 
-  rise = measured.supply_pipe - measured.return_pipe
-
-  // Hundredths times hundredths are ten-thousandths.
-  measured.flow * rise * watts_per_flow_and_degree / 10
+  water.milliwatts(measured.flow, measured.supply_pipe, measured.return_pipe)
 }
 
 // In millijoules.

@@ -21,8 +21,19 @@ const stale: Hour = Hour { summary: none }
 
 // A release that changes how hours are summarized has to make the saved ones stale.
 Hour is store.Row {
+  version = 3
+  fn upgrade(take old: HourV2) -> Hour {
+    _ = old.summary
+    stale
+  }
+}
+
+// These believed every reading of 0 W.
+data HourV2 { summary: Summary? }
+
+HourV2 is store.Row {
   version = 2
-  fn upgrade(take _old: HourV1) -> Hour { stale }
+  fn upgrade(take _old: HourV1) -> HourV2 { HourV2 { summary: none } }
 }
 
 // These were summarized without the earliest pipe readings that could affect them.

@@ -58,6 +58,13 @@ test "a new threshold applies to hours that were already settled" {
   expect state.summarize(start, start + hour_size).tally.in_mode(:standby).seconds == 3600
 }
 
+test "an hour that was settled while every 0 W was believed is summarized again" {
+  var state = State {}
+  for reading in house.readings(start, [(:stuck_meter, 60)]) { state.record(reading) }
+  state.hours.put(start, Hour.upgrade(HourV2 { summary: house.summarize([(:coasting, 60)]) }))
+  expect state.summarize(start, start + hour_size).tally.unknown_seconds == hour_size
+}
+
 test "a change that alters or removes a saved reading is refused"
     with Fs, Disk, FileInfo, FileControl = FakeDisk.new() {
   removes = each(true, false)
@@ -131,4 +138,28 @@ test "a late outdoor reading reaches an hour in which it stands for one second" 
   state.settle_all()
   state.record(Reading { sensor: :outdoor, sample: Sample { at: hour - 1799, value: -250 } })
   expect state.summarize(hour, end).outdoor == summary.Average { seconds: 1, sum: -250 }
+}
+
+test "a late reading decides whether a zero is believed in an hour that was already settled" {
+  hour = start + hour_size
+  zero = hour - 119
+  late = each(Sensor.flow, :supply_pipe, :return_pipe, :electricity)
+  water = house.readings(zero - 119, [(:heating, 1)]) + house.readings(hour, [(:heating, 1)])
+  var readings = water.filter(reading => reading.sensor is not :electricity)
+  if late is :electricity {
+    readings += steady(:electricity, 1000, zero - 180, zero - 179)
+  }
+
+  readings += steady(:electricity, 0, zero, zero + 1)
+
+  var state = State {}
+  for reading in readings {
+    if reading.sensor != late or reading.sample.at >= zero { state.record(reading) }
+  }
+
+  state.settle_all()
+  before = state.summarize(hour, end).tally.measured().seconds
+  for reading in readings { state.record(reading) }
+  after = state.summarize(hour, end).tally.measured().seconds
+  expect (before, after) == if late is :electricity { (0, 1) } else { (1, 0) }
 }
