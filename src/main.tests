@@ -493,3 +493,44 @@ test "a late reading above 0 W has a later zero believed, in an hour that was se
     expect ask("report 2026-01-15", "later") == stuck_report
   })
 }
+
+// ## Two values for one second
+
+test "a different value for a second is refused, also after a restart, and the same one isn't" {
+  with_server(() => {
+    expect send("electricity 1.38 {last_year}") == "ok 1"
+    expect send("electricity 1380 {last_year}") == "ok 0 refused 1 line 1 conflict"
+
+    power_loss()
+    start([])
+    expect send("electricity 1380 {last_year}") == "ok 0 refused 1 line 1 conflict"
+    expect send("electricity 1.381 {last_year}") == "ok 1"
+    expect line_of(ask("status"), "electricity").starts_with("1.38 W")
+  })
+}
+
+test "a conflict within a datagram is refused alone, however often it's sent" {
+  lines = """
+    flow 12 1768435200
+    flow 13 1768435200
+    flow 999 1768435260
+    flow 12 1768435200
+    outdoor 4 1768435200
+    """
+
+  with_server(() => {
+    for _ in 0..2 { expect send(lines) == "ok 3 refused 2 line 2 conflict" }
+    status = ask("status")
+    expect line_of(status, "flow").starts_with("12.00")
+    expect line_of(status, "outdoor").starts_with("4.00")
+  })
+}
+
+test "readings without a time conflict only if they arrive in the same second" {
+  with_server(() => {
+    expect send("flow 1\nflow 2") == "ok 1 refused 1 line 2 conflict"
+    expect send("flow 2") == "ok 0 refused 1 line 1 conflict"
+    wait(1s)
+    expect send("flow 2") == "ok 1"
+  })
+}
