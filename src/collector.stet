@@ -6,8 +6,8 @@ import server/auth
 import server/config
 import server/rules
 import ./calendar
-import ./datagrams
-import ./state { database }
+import ./datagrams { Batch }
+import ./state { State, database }
 
 const max_datagram_size = 65_535  // This is all that UDP can carry.
 
@@ -67,10 +67,15 @@ fn handle_datagram(socket: net.Socket, tokens: config.Tokens, datagram: Datagram
   _ = Udp.reply(socket, datagram.sender, "{reply}\n")
 }
 
-fn save(batch: datagrams.Batch) -> Text {
-  database.change(rules.no_caller(), (state, _) => {
-    for reading in batch.readings { state.record(reading) }
-  })
+fn save(batch: Batch) -> Text {
+  database.change(rules.no_caller(), (state, _) => record_batch(edit state, batch)).confirmation()
+}
 
-  batch.confirmation()
+// Returns the batch as its reply should describe it.
+fn record_batch(edit state: State, batch: Batch) -> Batch {
+  // Every line that the reply counts is saved, with the value that was sent.
+  claim every reading in result.readings { state.has(reading) }
+
+  for reading in batch.readings { state.record(reading) }
+  batch
 }

@@ -534,3 +534,57 @@ test "readings without a time conflict only if they arrive in the same second" {
     expect send("flow 2") == "ok 1"
   })
 }
+
+// There are few of each, so that lines often meet. A value of -1 is out of range.
+type Meter = Sensor where it is :flow | :electricity
+type Offset = Int where 0 <= it <= 1
+type Value = Int where -1 <= it <= 1
+
+test "a reply counts just the lines whose value is the one that's kept" (
+  datagrams: [[(Meter, Offset, Value); 4]; 3],
+) {
+  set_time_limit(120s)
+  with_server(() => {
+    var kept = Map<(Sensor, Int), Int>()
+    for lines in datagrams {
+      var refused = List<Text>()
+      for index, (sensor, offset, value) in lines {
+        if value < 0 {
+          refused.push("line {index + 1} out_of_range")
+        } else if kept.get_or_insert((sensor, offset), value) != value {
+          refused.push("line {index + 1} conflict")
+        }
+      }
+
+      sent = lines.map(((sensor, offset, value)) => "{sensor.name} {value} {last_year + offset}")
+      ending = refused.first().map(first => " refused {refused.size} {first}") else ""
+      expect send(sent.join("\n")) == "ok {lines.size - refused.size}{ending}"
+    }
+
+    status = ask("status")
+    for sensor in Sensor.all {
+      latest = (kept.get((sensor, 1)) else kept.get((sensor, 0))) else continue
+      expect line_of(status, sensor.name).starts_with("{latest}.00")
+    }
+  })
+}
+
+test "of two values for one second that arrive at once, the confirmed one is kept" {
+  with_server(() => {
+    replies = simulate(only: [], () => tasks.map_index(2, i => send("flow {i} {noon}", "{i}")))
+    expect replies.sorted() == ["ok 0 refused 1 line 1 conflict", "ok 1"]
+    expect replies.find("ok 1") is some(winner)
+      and line_of(ask("status"), "flow").starts_with("{winner}.00")
+  })
+}
+
+test "whatever fails, the value that's confirmed for a second is the one that's kept" {
+  with_server(() => {
+    replies = simulate(() => [send("flow 0 {noon}", "first"), send("flow 1 {noon}", "second")])
+    saved = line_of(ask("status", "later"), "flow")
+    for value, reply in replies {
+      if reply == "ok 1" { expect saved.starts_with("{value}.00") }
+      if reply.ends_with("conflict") { expect saved.starts_with("{1 - value}.00") }
+    }
+  })
+}

@@ -256,6 +256,10 @@ spec fn is_saved(readings: Readings, sensor: Sensor, sample: Sample) -> Bool {
   readings.row((sensor.name, sample.at)) == sample.value
 }
 
+pub spec fn State.has(self, reading: Reading) -> Bool {
+  is_saved(@readings, reading.sensor, reading.sample)
+}
+
 spec fn has_same_notes(a: State, b: State) -> Bool {
   every day: Date { a.notes.row(day) == b.notes.row(day) }
 }
