@@ -9,7 +9,6 @@
 - **Does the heat pump ever cool the house?** Here: no, so cooling counts as defrosting, and is subtracted. The alternative is a mode for it, chosen by the outdoor temperature.
 - **How closely does the radiators' thermometer follow the supply's?** Here: within 3 °C while the rooms are heated. One that lags by a minute, or reads low, turns room heating into hot water and hides needless restarts. The alternative is a signal from the valve, or a limit that the owner sets.
 - **Do the supply's and the return's thermometers agree?** Here: they're taken to. An offset of 0.3 °C can move the COP by a tenth of its value. The alternative is a correction that the owner sets.
-- **Should a second, different value for the same second be refused?** Here: it gets `ok`, and is dropped. So a log that was loaded in the wrong unit seems to be mended when it's sent again, and isn't. The alternatives are to refuse the line, or to let it replace the first.
 
 ## Rules that must always hold
 1. My efficiency counts only the seconds in which both heat and electricity were measured.
@@ -17,12 +16,12 @@
 3. Every second belongs to exactly one mode, or is unknown.
 4. My settings are compared only across similar outdoor temperatures.
 5. A reading that comes late, twice or out of order gives me the same figures as one that came once, on time.
-6. A reading or a note that the server has confirmed is never lost.
+6. A reading or a note that the server has confirmed is never lost. Every line that a reply counts as `ok` is on disk with the value that I sent, after rounding.
 7. No second in which a disbelieved 0 W stands adds heat or electricity to any figure, whenever and in whatever order the readings came.
 
 ## Other rules
-- A sensor has one reading a second at most. If two different values come for one second, the first to arrive is kept and both get `ok`, which is the one exception to rules 5 and 6. Rule 5 also needs the reading to carry its own time.
-- Values are rounded to hundredths. A time may be from 2010 until a minute ahead of the server's clock.
+- Rule 5 needs the reading to carry its own time.
+- Values are rounded to hundredths. One that's exactly halfway may go up or down, but the same way each time. A time may be from 2010 until a minute ahead of the server's clock.
 - Readings are kept for good, and can't be corrected or removed.
 - The heat formula is for plain water, with no glycol and no correction for a thermometer's offset.
 - Heat that moves during standby counts, in either direction. A backup heater can't be told from the compressor.

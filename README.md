@@ -48,10 +48,12 @@ A datagram has the token, and then lines of `NAME VALUE [UNIX_SECONDS]`. A readi
 
 | Reply | Meaning |
 |-|-|
-| `ok 3` | All three readings are on disk. If a sensor already had one for that second, the earlier one is kept |
-| `ok 2 refused 1 line 3 out_of_range` | The good lines are on disk, and it names the first bad one. The other reasons are `malformed`, `unknown_sensor`, `too_early` and `in_the_future` |
+| `ok 3` | All three readings are on disk, with the values that you sent |
+| `ok 2 refused 1 line 3 out_of_range` | The good lines are on disk, and it names the first bad one. The other reasons are `malformed`, `unknown_sensor`, `too_early`, `in_the_future` and `conflict` |
 | `retry` | Saving failed, so send it again |
 | nothing | The token is wrong, or a datagram was lost |
+
+A sensor has one value for a second, rounded to hundredths. The same value again is `ok`. A different one is a `conflict`, and the first is kept, also within one datagram and for readings without a time. So check a log's units before you load it, since it can't be mended.
 
 ## Commands
 Connect to `--port` from the same machine, which needs no sign-in. A command is one line, and its reply ends with an empty line. A date is `2027-01-31`, `today` or `yesterday`, in Dutch time.
@@ -101,12 +103,13 @@ Proved, of `compare`:
 
 Proved, of what's saved:
 - Recording a reading adds it, unless its sensor has one for that second. No change alters or removes a saved reading, which is also checked at run time, on every save.
+- Once a datagram is recorded, every line that counts as `ok` is in the notebook with its value. A line that could be read is refused only if its sensor has another value for that second.
 - Adding a note overwrites none, and forgetting one removes no other. Recording a reading, summarizing an hour and setting the threshold leave the notes as they were.
 
 The proofs take the store's tables on trust, and say nothing about a call that panics. The one about saved summaries starts from an empty notebook, and nothing checks them at run time. Summaries that an earlier release saved are thrown away and redone, and that release then refuses the data, so copy the folder first if you may go back.
 
 The rest is only tested:
-- Reading datagrams and commands, and which seconds make up a day or a period.
+- Reading datagrams and commands, wording a datagram's reply, and which seconds make up a day or a period.
 - What makes a start, and which are needless.
 - The way from the days' totals to a printed page, including the COPs, the fit and the verdict.
 - Which days are heating days, and that similar days do get paired and none twice.

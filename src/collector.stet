@@ -6,7 +6,7 @@ import server/auth
 import server/config
 import server/rules
 import ./calendar
-import ./datagrams { Batch }
+import ./datagrams { Batch, Refusal }
 import ./state { State, database }
 
 const max_datagram_size = 65_535  // This is all that UDP can carry.
@@ -71,11 +71,30 @@ fn save(batch: Batch) -> Text {
   database.change(rules.no_caller(), (state, _) => record_batch(edit state, batch)).confirmation()
 }
 
-// Returns the batch as its reply should describe it.
+// Returns the batch with its conflicts refused.
 fn record_batch(edit state: State, batch: Batch) -> Batch {
   // Every line that the reply counts is saved, with the value that was sent.
-  claim every reading in result.readings { state.has(reading) }
+  claim every line in result.accepted { state.has(line.reading) }
 
-  for reading in batch.readings { state.record(reading) }
-  batch
+  // Only a conflict is refused here, and each line is counted once.
+  claim every line in batch.accepted {
+    result.accepted.has(line) or state.conflicts_with(line.reading)
+  }
+
+  claim result.accepted.size + result.refusals.size == batch.accepted.size + batch.refusals.size
+
+  var recorded = Batch { refusals: batch.refusals }
+  for index, line in batch.accepted {
+    invariant every done in batch.accepted[..index] {
+      recorded.accepted.has(done) or state.conflicts_with(done.reading)
+    }
+
+    if state.record(line.reading) {
+      recorded.accepted.push(line)
+    } else {
+      recorded.refusals.push(Refusal { line_number: line.number, problem: :conflict })
+    }
+  }
+
+  recorded
 }

@@ -6,11 +6,13 @@ import ./sensors { Hundredths, Reading, Sample, Second, Sensor }
 const max_clock_lead = 60
 const first_second = calendar.start_of(calendar.first_date)
 
-pub type Problem = malformed | unknown_sensor | out_of_range | too_early | in_the_future
+pub type Problem = malformed | unknown_sensor | out_of_range | too_early | in_the_future | conflict
+
+pub data Line { number: Int, reading: Reading }
 
 pub data Refusal { line_number: Int, problem: Problem }
 
-pub data Batch { readings: List<Reading> = [], refusals: List<Refusal> = [] }
+pub data Batch { accepted: List<Line> = [], refusals: List<Refusal> = [] }
 
 // One broken thermometer mustn't silence the others on its board, so a bad line is refused alone.
 pub fn parse(lines: [u8], now: Int) -> Batch {
@@ -22,7 +24,7 @@ pub fn parse(lines: [u8], now: Int) -> Batch {
       continue
     }
 
-    batch.readings.push(reading)
+    batch.accepted.push(Line { number: index + 1, reading })
   }
 
   batch
@@ -48,7 +50,7 @@ fn parse_value(sensor: Sensor, word: Str) -> Hundredths fails Problem {
 
 // The reply to send once the readings are saved.
 pub fn Batch.confirmation(self) -> Text {
-  saved = "ok {@readings.size}"
-  first = @refusals.first() else return saved
+  saved = "ok {@accepted.size}"
+  first = @refusals.min_by(refusal => refusal.line_number) else return saved
   "{saved} refused {@refusals.size} line {first.line_number} {first.problem.name}"
 }

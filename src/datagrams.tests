@@ -42,13 +42,14 @@ test "each sensor's range includes its ends, and nothing beyond them" {
 
 test "a bad line doesn't spoil the others" {
   batch = parse("flow 1\r\nsupply_pipe -127\n\nwhat\nelectricity 900\n", noon)
-  expect batch.readings == [reading(:flow, noon, 100), reading(:electricity, noon, 90_000)]
+  expect batch.accepted.map(line => line.reading)
+    == [reading(:flow, noon, 100), reading(:electricity, noon, 90_000)]
   expect batch.confirmation() == "ok 2 refused 2 line 2 out_of_range"
   expect parse("flow 1", noon).confirmation() == "ok 1"
 }
 
 test "whatever arrives, each line is either read or refused" (bytes: List<u8>) {
   batch = parse(bytes, noon)
-  expect batch.readings.size + batch.refusals.size
+  expect batch.accepted.size + batch.refusals.size
     == bytes.utf8_lossy().lines().count(line => not line.is_blank())
 }

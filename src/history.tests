@@ -9,7 +9,7 @@ test "hours that have ended are settled in the background" {
   with saved_state.Store = saved_state_disk.open_in(database, "data") {
     readings = house.readings(calendar.now() - 5 * 3600, [(:heating, 3 * 60)])
     database.change(rules.no_caller(), (state, _) => {
-      for reading in readings { state.record(reading) }
+      for reading in readings { expect state.record(reading) }
     })
 
     expect not database.state().hours_to_settle(calendar.now()).is_empty()

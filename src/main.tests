@@ -254,7 +254,7 @@ test "the status shows each sensor's newest reading, and whether it has gone sil
   with_server(() => {
     expect send("flow 14.5\noutdoor -3.2 {noon - 600}\nsupply_pipe 85")
       == "ok 2 refused 1 line 3 out_of_range"
-    expect send("flow 9 {noon - 5}\nflow 7 {noon}") == "ok 2"
+    expect send("flow 9 {noon - 5}\nflow 7 {noon}") == "ok 1 refused 1 line 2 conflict"
     expect line_of(ask("status"), "flow") == "14.50 L/min 2027-01-15 12:00:00 ok"
 
     wait(2m)

@@ -77,8 +77,11 @@ pub State is saved_state.Stored {
 // For how many seconds a reading can affect the figures.
 fn reach(sensor: Sensor) -> Int { alignment.influence(sensor) + restarts.history }
 
-// A sensor has one reading a second at most, and the first to arrive is kept.
-pub fn State.record(edit self, reading: Reading) {
+// A sensor has one reading a second at most, and the first to arrive is kept. Returns false if that
+// one has another value. Repeating a reading is harmless, so it can be retried.
+pub fn State.record(edit self, reading: Reading) -> Bool {
+  claim result == @has(reading)
+
   // It's added unless its second already has one, and nothing else is added or lost.
   claim every sensor: Sensor {
     every sample: Sample {
@@ -93,12 +96,14 @@ pub fn State.record(edit self, reading: Reading) {
   claim has_same_notes(self, old self)
 
   key: (Text, Int) = (reading.sensor.name, reading.sample.at)
-  if @readings.has(key) { return }
+  if @readings.get(key) is some(kept) { return kept == reading.sample.value }
   @readings.put(key, reading.sample.value)
 
   for hour in hour_of(reading.sample.at)..reading.sample.at + reach(reading.sensor) by hour_size {
     if @hours.get(hour) != stale { @hours.put(hour, stale) }
   }
+
+  true
 }
 
 pub fn State.latest(self, sensor: Sensor) -> Sample? {
@@ -258,6 +263,11 @@ spec fn is_saved(readings: Readings, sensor: Sensor, sample: Sample) -> Bool {
 
 pub spec fn State.has(self, reading: Reading) -> Bool {
   is_saved(@readings, reading.sensor, reading.sample)
+}
+
+pub spec fn State.conflicts_with(self, reading: Reading) -> Bool {
+  @readings.row((reading.sensor.name, reading.sample.at)) is some(kept)
+    and kept != reading.sample.value
 }
 
 spec fn has_same_notes(a: State, b: State) -> Bool {

@@ -23,7 +23,7 @@ test "late, repeated and shuffled readings give the same figures" (
   var arrivals = readings + readings, rng = random.new(seed), state = State {}
   rng.shuffle(edit arrivals)
   for reading in arrivals {
-    state.record(reading)
+    expect state.record(reading)
     if rng.below(200) == 0 { state.settle_all() }
   }
 
@@ -40,18 +40,18 @@ test "a late reading makes a restart needless in the next hour, which was alread
   readings = house.readings(start + 40 * 60, [(:heating, 5), (:resting, 14), (:heating, 10)])
   var state = State {}
   for reading in readings {
-    if reading.sample.at >= start + 45 * 60 { state.record(reading) }
+    if reading.sample.at >= start + 45 * 60 { expect state.record(reading) }
   }
 
   state.settle_all()
   expect state.summarize(start + hour_size, end).starts == restarts.Starts { all: 1, needless: 0 }
-  for reading in readings { state.record(reading) }
+  for reading in readings { expect state.record(reading) }
   expect state.summarize(start + hour_size, end).starts == restarts.Starts { all: 1, needless: 1 }
 }
 
 test "a new threshold applies to hours that were already settled" {
   var state = State {}
-  for reading in house.readings(start, [(:heating, 60)]) { state.record(reading) }
+  for reading in house.readings(start, [(:heating, 60)]) { expect state.record(reading) }
   state.settle_all()
   expect state.summarize(start, start + hour_size).tally.in_mode(:heating).seconds == 3600
   state.set_threshold(1001)
@@ -60,7 +60,7 @@ test "a new threshold applies to hours that were already settled" {
 
 test "an hour that was settled while every 0 W was believed is summarized again" {
   var state = State {}
-  for reading in house.readings(start, [(:stuck_meter, 60)]) { state.record(reading) }
+  for reading in house.readings(start, [(:stuck_meter, 60)]) { expect state.record(reading) }
   state.hours.put(start, Hour.upgrade(HourV2 { summary: house.summarize([(:coasting, 60)]) }))
   expect state.summarize(start, start + hour_size).tally.unknown_seconds == hour_size
 }
@@ -70,7 +70,7 @@ test "a change that alters or removes a saved reading is refused"
   removes = each(true, false)
   with saved_state.Store = saved_state_disk.open_in(database, "data") {
     sample = Sample { at: start, value: 1000 }
-    database.change(rules.no_caller(), (state, _) => state.record(Reading {
+    expect database.change(rules.no_caller(), (state, _) => state.record(Reading {
       sensor: :flow,
       sample,
     }))
@@ -121,11 +121,11 @@ test "a late pipe reading can make a restart needless that's counted 25 minutes 
     + steady(:electricity, 1000, restart, hour)
 
   var state = State {}
-  for reading in on_time { state.record(reading) }
+  for reading in on_time { expect state.record(reading) }
   state.settle_all()
   expect state.summarize(hour, end).starts == restarts.Starts { all: 1, needless: 0 }
 
-  state.record(late)
+  expect state.record(late)
   whole = summary.summarize(house.timeline([late] + on_time), start, end, 200)
   expect whole.starts == restarts.Starts { all: 1, needless: 1 }
   expect state.summarize(start, end) == whole
@@ -134,9 +134,9 @@ test "a late pipe reading can make a restart needless that's counted 25 minutes 
 test "a late outdoor reading reaches an hour in which it stands for one second" {
   hour = start + hour_size
   var state = State {}
-  for reading in steady(:flow, 10, hour, hour + 1) { state.record(reading) }
+  for reading in steady(:flow, 10, hour, hour + 1) { expect state.record(reading) }
   state.settle_all()
-  state.record(Reading { sensor: :outdoor, sample: Sample { at: hour - 1799, value: -250 } })
+  expect state.record(Reading { sensor: :outdoor, sample: Sample { at: hour - 1799, value: -250 } })
   expect state.summarize(hour, end).outdoor == summary.Average { seconds: 1, sum: -250 }
 }
 
@@ -154,12 +154,12 @@ test "a late reading decides whether a zero is believed in an hour that was alre
 
   var state = State {}
   for reading in readings {
-    if reading.sensor != late or reading.sample.at >= zero { state.record(reading) }
+    if reading.sensor != late or reading.sample.at >= zero { expect state.record(reading) }
   }
 
   state.settle_all()
   before = state.summarize(hour, end).tally.measured().seconds
-  for reading in readings { state.record(reading) }
+  for reading in readings { expect state.record(reading) }
   after = state.summarize(hour, end).tally.measured().seconds
   expect (before, after) == if late is :electricity { (0, 1) } else { (1, 0) }
 }
