@@ -1,14 +1,7 @@
 # Notes
 
 ## Open questions
-- **Which pipes have a thermometer?** The spec says only "pipe temperatures". Supply and return alone can't tell a tank that's heated to 50 °C from radiators at 50 °C, which is just this owner's case. So the program needs a third, on the pipe from the three-way valve to the radiators. Without it, every second is unknown.
-- **What makes a restart needless?** Here: the compressor stops heating the rooms, and starts heating them again less than 15 minutes later.
-- **How similar is "similar"?** Here: two whole days whose mean outdoor temperatures are at most 1 °C apart.
-- **Who pays for defrosting and standby?** Here: room heating, even if the ice formed while the tank was heated.
-- **Does the tank have a heater of its own on this meter?** Here: power with no flow is room heating, unless the radiators' pipe differs from the supply. That lowers the COP for the rooms, and counts as a start. The alternative is to call it hot water, which would hide a broken flow meter.
-- **Does the heat pump ever cool the house?** Here: no, so cooling counts as defrosting, and is subtracted. The alternative is a mode for it, chosen by the outdoor temperature.
-- **How closely does the radiators' thermometer follow the supply's?** Here: within 3 °C while the rooms are heated. One that lags by a minute, or reads low, turns room heating into hot water and hides needless restarts. The alternative is a signal from the valve, or a limit that the owner sets.
-- **Do the supply's and the return's thermometers agree?** Here: they're taken to. An offset of 0.3 °C can move the COP by a tenth of its value. The alternative is a correction that the owner sets.
+None.
 
 ## Rules that must always hold
 1. My efficiency counts only the seconds in which both heat and electricity were measured.
@@ -23,7 +16,6 @@
 - Rule 5 needs the reading to carry its own time.
 - Values are rounded to hundredths. One that's exactly halfway may go up or down, but the same way each time. A time may be from 2010 until a minute ahead of the server's clock.
 - Readings are kept for good, and can't be corrected or removed.
-- The heat formula is for plain water, with no glycol and no correction for a thermometer's offset.
 - Heat that moves during standby counts, in either direction. A backup heater can't be told from the compressor.
 - A start is a running second that follows a standby second, and is counted three minutes later. It's needless only if most of the three minutes before the pause and after it were room heating (or most of a shorter run), and no second of the pause is unknown.
 - The mean outdoor temperature includes unknown seconds, even those of a disbelieved 0 W.

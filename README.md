@@ -41,6 +41,14 @@ For a real house, choose a random token of 16 characters or more with no spaces,
 
 Each can report at its own rate, and a reading stands until the next or until its time is up. Every 10 to 30 seconds is enough to catch a defrost.
 
+Before you install them:
+- **The third thermometer is needed,** on the radiators' pipe, to tell the rooms from the tank. Without it, every second is unknown.
+- **It has to follow the supply within 3 °C** while the rooms are heated. One that lags by a minute, or reads low, turns room heating into hot water and hides needless restarts.
+- **The supply's and the return's thermometers are taken to agree.** An offset of 0.3 °C can move the COP by a tenth of its value.
+- **A heater in the tank may count as room heating,** if it's on the same meter. That lowers the COP for the rooms, and counts as a start.
+- **Cooling counts as defrosting,** and is subtracted from the heat.
+- **The heat formula is for plain water,** with no glycol.
+
 A datagram has the token, and then lines of `NAME VALUE [UNIX_SECONDS]`. A reading without a time is dated when it arrives. One with a time may come late, twice or out of order, so you can load old logs too. In bash:
 
     echo "$SENSOR_TOKEN outdoor 4.5" > /dev/udp/127.0.0.1/7300
@@ -69,7 +77,7 @@ Connect to `--port` from the same machine, which needs no sign-in. A command is 
     threshold WATTS     set the electricity use from which the compressor counts as running
 
 ## What the figures mean
-Heat is flow × (supply − return) × 4.14 kJ for each litre and degree. The COP is heat delivered per unit of electricity, and the COP "for the rooms" covers everything but hot water. Each second gets the first of these that fits:
+Heat is flow × (supply − return) × 4.14 kJ for each litre and degree. The COP is heat delivered per unit of electricity, and the COP "for the rooms" covers everything but hot water, so the rooms bear all defrosting and standby. Each second gets the first of these that fits:
 
 1. **Unknown,** if any sensor but `outdoor` has no reading that stands, or the electricity meter's is a 0 W that isn't believed.
 2. **Standby,** if it draws less than the threshold. That's 200 W until you change it, and a change applies to the past too.
