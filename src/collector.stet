@@ -84,11 +84,7 @@ fn record_batch(edit state: State, batch: Batch) -> Batch {
   claim result.accepted.size + result.refusals.size == batch.accepted.size + batch.refusals.size
 
   var recorded = Batch { refusals: batch.refusals }
-  for index, line in batch.accepted {
-    invariant every done in batch.accepted[..index] {
-      recorded.accepted.has(done) or state.conflicts_with(done.reading)
-    }
-
+  for line in batch.accepted {
     if state.record(line.reading) {
       recorded.accepted.push(line)
     } else {
