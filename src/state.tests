@@ -58,13 +58,6 @@ test "a new threshold applies to hours that were already settled" {
   expect state.summarize(start, start + hour_size).tally.in_mode(:standby).seconds == 3600
 }
 
-test "an hour that was settled while every 0 W was believed is summarized again" {
-  var state = State {}
-  for reading in house.readings(start, [(:stuck_meter, 60)]) { expect state.record(reading) }
-  state.hours.put(start, Hour.upgrade(HourV2 { summary: house.summarize([(:coasting, 60)]) }))
-  expect state.summarize(start, start + hour_size).tally.unknown_seconds == hour_size
-}
-
 test "a change that alters or removes a saved reading is refused"
     with Fs, Disk, FileInfo, FileControl = FakeDisk.new() {
   removes = each(true, false)
@@ -162,4 +155,43 @@ test "a late reading decides whether a zero is believed in an hour that was alre
   for reading in readings { expect state.record(reading) }
   after = state.summarize(hour, end).tally.measured().seconds
   expect (before, after) == if late is :electricity { (0, 1) } else { (1, 0) }
+}
+
+// ## An earlier release's data
+
+type StateV2 { readings: Readings = store.Table(), hours: store.Table<Int, HourV2> = store.Table() }
+
+StateV2 is store.Tables
+
+StateV2 is saved_state.Stored {
+  fn rules(_before: StateV2, _after: StateV2, edit _tx: saved_state.Tx) {}
+}
+
+const database_v2 = saved_state.Database<StateV2>.new()
+
+test "a stuck meter isn't believed in what an earlier release saved and settled"
+    with Fs, Disk, FileInfo, FileControl = FakeDisk.new() {
+  (stuck, stop) = (start + hour_size, start + 2 * hour_size)
+  readings = steady(:flow, 12, start, stop)
+    + steady(:supply_pipe, 40, start, stop)
+    + steady(:return_pipe, 35, start, stop)
+    + steady(:radiator_pipe, 40, start, stop)
+    + steady(:electricity, 1380, start, stuck)
+    + steady(:electricity, 0, stuck, stop)
+
+  with saved_state.Store = saved_state_disk.open_in(database_v2, "data") {
+    database_v2.change(rules.no_caller(), (state, _) => {
+      for Reading { sensor, sample } in readings {
+        state.readings.put((sensor.name, sample.at), sample.value)
+      }
+
+      for hour in start..end by hour_size { state.hours.put(hour, HourV2 { summary: Summary {} }) }
+    })
+  }
+
+  with saved_state.Store = saved_state_disk.open_in(database, "data") {
+    measured =
+      store.read_state(database.state(), state => state.summarize(start, end)).tally.measured()
+    expect measured.seconds == 3780 and measured.efficiency() == 3.15
+  }
 }
