@@ -11,11 +11,18 @@ None.
 5. A reading that comes late, twice or out of order gives me the same figures as one that came once, on time.
 6. A reading or a note that the server has confirmed is never lost. Every line that a reply counts as `ok` is on disk with the value that I sent, after rounding.
 7. No second in which a disbelieved 0 W stands adds heat or electricity to any figure, whenever and in whatever order the readings came.
+8. From the moment that a correction is confirmed or removed, every figure is what a fresh notebook would give if it had been sent just the corrected readings, in whatever order readings and corrections came.
+9. A correction never alters or loses what a sensor sent, so removing it undoes it exactly.
 
 ## Other rules
 - Rule 5 needs the reading to carry its own time.
 - Values are rounded to hundredths. One that's exactly halfway may go up or down, but the same way each time. A time may be from 2010 until a minute ahead of the server's clock.
-- Readings are kept for good, and can't be corrected or removed.
+- Readings are kept for good, even those that a correction drops.
+- By rule 8, a report with no dates begins on the day of the first reading that isn't dropped. If all are, it says that there are no readings yet.
+- A correction's decimals are counted without trailing zeros, so `add 0.500` is `add 0.5`. `add 0` and `times 1` are corrections like any other.
+- Correcting one day doesn't make a year's report slow.
+- The warning that a correction covers only part of the paired days follows any verdict, even `Too early to tell`. It goes by each correction's own span, whether or not the sensor has readings there.
+- `calibrate` counts real hours, so it refuses `onward`, and two dates of which one has 25 hours. The 600 seconds may lie before its span, and the present second isn't past. A mean that's exactly halfway goes to the even hundredth.
 - Heat that moves during standby counts, in either direction. A backup heater can't be told from the compressor.
 - A start is a running second that follows a standby second, and is counted three minutes later. It's needless only if most of the three minutes before the pause and after it were room heating (or most of a shorter run), and no second of the pause is unknown.
 - The mean outdoor temperature includes unknown seconds, even those of a disbelieved 0 W.
