@@ -11,6 +11,20 @@ pub const first_date: Date = Date { year: 2010, month: 1, day: 1 }
 // Both days are included.
 pub data Period { first: Date, last: Date }
 
+// The seconds from `from` up to `to`, which is left out. With no `to`, it never ends.
+pub data Span { from: Int, to: Int? } where to is not some(end) or from < end
+
+pub fn Span.has(self, second: Int) -> Bool {
+  @from <= second and (@to is not some(end) or second < end)
+}
+
+// Whether it has any of the seconds from `from` up to `to`, of which there's at least one.
+pub fn Span.has_any(self, from: Int, to: Int) -> Bool { @has(from) or from <= @from < to }
+
+pub fn Span.has_all(self, from: Int, to: Int) -> Bool {
+  @from <= from and (@to is not some(end) or to <= end)
+}
+
 // A second is named by its Unix time.
 pub fn now() -> Int { Clock.now().seconds() }
 
