@@ -1,11 +1,13 @@
-// What the notebook saves. The readings are the record. An hour's summary only spares a report the
-// work, and is thrown away whenever something could change it.
+// What the notebook saves. The readings are the record, and corrections are applied as they're
+// read. An hour's summary only spares a report the work, and is thrown away whenever something
+// could change it.
 part proofs/state
 
 import time { Date }
 import server/saved_state
 import server/store
 import ./alignment { Timeline }
+import ./corrections { Correction }
 import ./figures
 import ./modes { Threshold }
 import ./restarts
@@ -47,12 +49,18 @@ pub data Note { text: Text }
 // Every reading, by its sensor's name and its second.
 type Readings = store.Table<(Text, Int), Hundredths, store.OnDisk>
 
+// The corrections that are in force, by their numbers.
+type Corrections = store.Table<Int, Correction>
+
 pub type State {
   pub readonly notes: store.Table<Date, Note> = store.Table(),
   readings: Readings = store.Table(),
   // Every hour that a reading may affect, by its first second.
   hours: store.Table<Int, Hour> = store.Table(),
   pub readonly threshold: Threshold = 200,
+  pub readonly corrections: Corrections = store.Table(),
+  // This counts the removed ones too, so that no number is used again.
+  corrections_made: Int = 0,
 }
 
 pub State is store.Tables
@@ -112,7 +120,7 @@ pub fn State.latest(self, sensor: Sensor) -> Sample? {
   Sample { at: row.key().1, value: row.value() }
 }
 
-fn State.samples(self, sensor: Sensor, from: Int, to: Int) -> List<Sample> {
+fn State.sent_samples(self, sensor: Sensor, from: Int, to: Int) -> List<Sample> {
   claim every sample: Sample {
     result.has(sample) == (from <= sample.at < to and is_saved(@readings, sensor, sample))
   }
@@ -131,6 +139,14 @@ fn State.samples(self, sensor: Sensor, from: Int, to: Int) -> List<Sample> {
   }
 
   samples
+}
+
+// What every figure goes by.
+fn State.samples(self, sensor: Sensor, from: Int, to: Int) -> List<Sample> {
+  nearby = @corrections.all()
+    .values()
+    .filter(correction => correction.sensor == sensor and correction.span.has_any(from, to))
+  @sent_samples(sensor, from, to).filter_map(sent => corrections.corrected(nearby, sensor, sent))
 }
 
 fn State.timeline(self, from: Int, to: Int) -> Timeline {
@@ -225,6 +241,41 @@ pub fn State.set_threshold(edit self, threshold: Threshold) {
   if threshold == @threshold { return }
   @threshold = threshold
   for hour in @hours.all().keys() { @hours.put(hour, stale) }
+}
+
+// ## Corrections
+
+// `overlaps` has the lowest number of those that are in the way.
+pub type Outcome = in_force(Int) | overlaps(Int)
+
+// Repeating a correction is harmless, so it can be retried.
+pub fn State.correct(edit self, correction: Correction) -> Outcome {
+  listed = @corrections.all().to_list()
+  if listed.first_where(row => row.1 == correction) is some(same) { return :in_force(same.0) }
+  if listed.first_where(row => row.1.clashes_with(correction)) is some(other) {
+    return :overlaps(other.0)
+  }
+
+  @corrections_made += 1
+  @corrections.insert(@corrections_made, correction)
+  @unsettle(correction)
+  :in_force(@corrections_made)
+}
+
+// Returns false if there's no such correction.
+pub fn State.uncorrect(edit self, number: Int) -> Bool {
+  correction = @corrections.get(number) else return false
+  @corrections.remove(number)
+  @unsettle(correction)
+  true
+}
+
+// Throws away the summaries that the correction can affect, and keeps the others.
+fn State.unsettle(edit self, correction: Correction) {
+  end = correction.span.to.map(to => to + reach(correction.sensor))
+  for hour in @hours.all().from(hour_of(correction.span.from)).before(end).keys() {
+    @hours.put(hour, stale)
+  }
 }
 
 // ## Notes

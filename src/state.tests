@@ -2,6 +2,8 @@ import random
 import system { FakeDisk }
 import server/rules
 import server/saved_state_disk
+import ./calendar { Span }
+import ./corrections { Adjustment }
 import ./house
 
 const start = 1_800_000_000
@@ -155,6 +157,106 @@ test "a late reading decides whether a zero is believed in an hour that was alre
   for reading in readings { expect state.record(reading) }
   after = state.summarize(hour, end).tally.measured().seconds
   expect (before, after) == if late is :electricity { (0, 1) } else { (1, 0) }
+}
+
+// ## Corrections
+
+fn during(sensor: Sensor, from: Int, to: Int?, adjustment: Adjustment) -> Correction {
+  Correction { sensor, span: Span { from, to }, adjustment }
+}
+
+test "a correction that's made or removed unsettles just the hours that it can affect" {
+  var state = State {}
+  for reading in house.readings(start, [(:heating, 180)]) { expect state.record(reading) }
+  state.settle_all()
+
+  // A flow reading reaches 25 minutes.
+  second_hour = start + hour_size
+  minutes = each(35, 36)
+  unsettled: List<Int> = if minutes == 35 { [second_hour] } else { [second_hour, end - hour_size] }
+  correction = during(:flow, second_hour, second_hour + 60 * minutes, :times(2))
+  expect state.correct(correction) == :in_force(1)
+  expect state.hours_to_settle(end) == unsettled
+
+  state.settle_all()
+  expect state.correct(correction) == :in_force(1)
+  expect state.hours_to_settle(end).is_empty()
+  expect state.uncorrect(1)
+  expect state.hours_to_settle(end) == unsettled
+}
+
+test "an overlap names the lowest number, and uses none up" {
+  var state = State {}
+  expect state.correct(during(:flow, 0, none, :drop)) == :in_force(1)
+  expect state.correct(during(:flow, 120, 180, :times(2))) == :in_force(2)
+  expect state.correct(during(:flow, 0, 60, :times(2))) == :in_force(3)
+  expect state.correct(during(:flow, 0, none, :times(2))) == :overlaps(2)
+  expect state.uncorrect(2)
+  expect state.correct(during(:flow, 0, none, :times(2))) == :overlaps(3)
+  expect state.uncorrect(3) and not state.uncorrect(3)
+  expect state.correct(during(:flow, 0, none, :times(2))) == :in_force(4)
+}
+
+// The ticket's rules, the slow way. It shares no code with the program.
+fn as_corrected(sent: Reading, in_force: [Correction]) -> Reading? {
+  var value = F64(sent.sample.value)
+  for Correction { sensor, span, adjustment } in in_force {
+    if sensor != sent.sensor or not (span.from <= sent.sample.at < (span.to else end)) { continue }
+    match adjustment {
+      :add(offset) => value += F64(offset.units)
+      :times(factor) => value = (value * F64(factor.units) / 1000.0).round()
+      :drop => return none
+    }
+  }
+
+  hundredths = try value.to_int(100 * sent.sensor.lowest, 100 * sent.sensor.highest)
+  Reading { ..sent, sample: Sample { at: sent.sample.at, value: hundredths } }
+}
+
+// These are large enough to change modes, to make a 0 W, and to leave a sensor's range.
+fn random_correction(edit rng: random.Rng) -> Correction {
+  sensor = Sensor.all[rng.below(Sensor.all.size)]
+  choices: List<Adjustment> = if sensor is :flow | :electricity {
+    [:drop, :times(0.001), :times(0.333), :times(25)]
+  } else {
+    [:drop, :add(-20), :add(-3.01), :add(0.5), :add(20)]
+  }
+
+  from = start + 60 * rng.below(120)
+  to: Int? = if rng.below(4) == 0 { none } else { from + 60 + 60 * rng.below(40) }
+  during(sensor, from, to, choices[rng.below(choices.size)])
+}
+
+test "whatever order readings and corrections come in, the figures are a fresh notebook's" (
+  plan: [(house.Activity, Minutes); 6],
+  offset: Offset,
+  seed: u64,
+) {
+  set_time_limit(120s)
+  var rng = random.new(seed), state = State {}, sent = List<Reading>()
+  var arrivals = house.readings(start + offset, plan.map(part => (part.0, Int(part.1))))
+  rng.shuffle(edit arrivals)
+  for part in arrivals.chunks(arrivals.size.ceil_div(3)) {
+    for reading in part { expect state.record(reading) }
+    sent.extend(part)
+    if rng.below(4) > 0 { state.settle_all() }
+    for _ in 0..rng.below(4) { _ = state.correct(random_correction(edit rng)) }
+    if rng.below(2) == 0 { _ = state.uncorrect(rng.below(5)) }
+
+    var fresh = State {}
+    for reading in sent.filter_map(
+      reading => as_corrected(reading, state.corrections.all().values())
+    ) {
+      expect fresh.record(reading)
+    }
+
+    expect state.summarize(start, end) == fresh.summarize(start, end)
+  }
+
+  state.settle_all()
+  for number in state.corrections.all().keys() { expect state.uncorrect(number) }
+  timeline = house.timeline(sent.sorted_by(reading => reading.sample.at))
+  expect state.summarize(start, end) == summary.summarize(timeline, start, end, 200)
 }
 
 // ## An earlier release's data
