@@ -12,7 +12,10 @@ pub fn days(saved: Frozen<State>, period: Period?, now: Int) -> List<Day> {
   today = calendar.date_of(now)
   dates = match period {
     some(Period { first, last }) => first.through(min(last, today))
-    none => calendar.date_of(saved.first_hour() else return []).through(today)
+    none => {
+      first_hour = store.read_state(copy saved, state => state.first_hour()) else return []
+      calendar.date_of(first_hour).through(today)
+    }
   }
 
   dates.map(date => {

@@ -146,6 +146,14 @@ fn State.samples(self, sensor: Sensor, from: Int, to: Int) -> List<Sample> {
   nearby = @corrections.all()
     .values()
     .filter(correction => correction.sensor == sensor and correction.span.has_any(from, to))
+
+  // This spares `first_hour` from reading all of a long log that was dropped.
+  if nearby.any(
+    correction => correction.adjustment is :drop and correction.span.has_all(from, to)
+  ) {
+    return []
+  }
+
   @sent_samples(sensor, from, to).filter_map(sent => corrections.corrected(nearby, sensor, sent))
 }
 
@@ -170,7 +178,17 @@ fn State.summarize_readings(self, from: Int, to: Int) -> Summary {
 
 fn hour_of(second: Int) -> Int { second - second.floor_mod(hour_size) }
 
-pub fn State.first_hour(self) -> Int? { @hours.all().limit(1).keys().first() }
+// Returns the hour of the first reading that counts.
+pub fn State.first_hour(self) -> Int? {
+  for row in @hours.all() {
+    hour = row.key()
+    for sensor in Sensor.all {
+      if not @samples(sensor, hour, hour + hour_size).is_empty() { return hour }
+    }
+  }
+
+  none
+}
 
 // Covers the seconds from `from` up to `to`, which is left out.
 pub fn State.summarize(self, from: Int, to: Int) -> Summary {

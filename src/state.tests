@@ -197,6 +197,24 @@ test "an overlap names the lowest number, and uses none up" {
   expect state.correct(during(:flow, 0, none, :times(2))) == :in_force(4)
 }
 
+test "the notebook begins with the first reading that counts" {
+  var state = State {}
+  readings = steady(:outdoor, 50, start + 3540, start + 3600) + steady(:flow, 10, end - 120, end)
+  for reading in readings { expect state.record(reading) }
+  expect state.first_hour() == start
+
+  expect state.correct(during(:outdoor, start, end, each(Adjustment.drop, :add(20))))
+    == :in_force(1)
+  expect state.first_hour() == end - hour_size
+  expect state.correct(during(:flow, start, end - 60, :drop)) == :in_force(2)
+  expect state.first_hour() == end - hour_size
+  expect state.correct(during(:flow, end - 60, none, :drop)) == :in_force(3)
+  expect state.first_hour() is none
+
+  expect state.uncorrect(1)
+  expect state.first_hour() == start
+}
+
 // The ticket's rules, the slow way. It shares no code with the program.
 fn as_corrected(sent: Reading, in_force: [Correction]) -> Reading? {
   var value = F64(sent.sample.value)
@@ -251,6 +269,7 @@ test "whatever order readings and corrections come in, the figures are a fresh n
     }
 
     expect state.summarize(start, end) == fresh.summarize(start, end)
+    expect state.first_hour() == fresh.first_hour()
   }
 
   state.settle_all()
