@@ -1,5 +1,5 @@
 // The notebook's days, which run from midnight to midnight in the Netherlands.
-import time { Date }
+import time { Date, TimeOfDay }
 import tzdata
 import zone
 
@@ -36,6 +36,16 @@ pub fn start_of(date: Date) -> Int { home.start_of_day(date).seconds() }
 pub fn end_of(date: Date) -> Int {
   start_of(date.plus_days(1) else panic("it's the year 10000"))
 }
+
+// A time that comes twice means the first. Returns none if the clock skips it.
+pub fn second_at(date: Date, time: TimeOfDay) -> Int? {
+  match home.to_moment(zone.LocalTime { date, time }) {
+    :unique(moment) | :ambiguous(moment, _) => moment.seconds()
+    :skipped(_, _) => none
+  }
+}
+
+pub fn clock_minute(second: Int) -> Text { home.format("%FT%H:%M", Moment.from_seconds(second)) }
 
 pub fn clock_time(second: Int) -> Text { home.format("%F %T", Moment.from_seconds(second)) }
 

@@ -588,3 +588,67 @@ test "whatever fails, the value that's confirmed for a second is the one that's 
     }
   })
 }
+
+// ## Corrections
+
+fn restart() {
+  power_loss()
+  start([])
+}
+
+test "corrections are numbered, listed, and refused if they overlap or are wrong" {
+  with_server(() => {
+    expect ask("corrections") == "There are no corrections."
+    expect ask("correct flow 2026-01-15 2026-01-15 times 0.9") == "ok 1"
+    expect ask("correct flow 2026-01-15T00:00 2026-01-16T00:00 times 0.90") == "ok 1"
+    expect ask("correct flow 2026-01-15T23:59 onward times 2")
+      == "error: that overlaps correction 1"
+    expect ask("correct flow 2026-01-16 onward times 2") == "ok 2"
+    expect ask("correct flow 2026-01-15T12:00 2026-01-16 drop") == "ok 3"
+    expect ask("correct outdoor 2026-01-15 onward add -1.5") == "ok 4"
+
+    expect ask("correct electricity 2026-01-15 onward add 10")
+      == "error: add is for the thermometers, and times is for flow and electricity"
+    expect ask("correct supply_pipe 2026-01-15 onward add 0.125")
+      == "error: add takes degrees from -20 to 20, with two decimals at most"
+    expect ask("correct flow 2026-01-15T01:00 2026-01-15T01:00 drop")
+      == "error: the span is empty, since it doesn't end after it begins"
+    expect ask("correct flow 2026-03-29T02:30 onward drop") == "error: the clock skips that minute"
+
+    listed = ask("corrections")
+    expect listed == """
+      1 flow 2026-01-15T00:00 2026-01-16T00:00 times 0.900
+      2 flow 2026-01-16T00:00 onward times 2.000
+      3 flow 2026-01-15T12:00 2026-01-17T00:00 drop
+      4 outdoor 2026-01-15T00:00 onward add -1.50
+      """
+    for line in listed.lines() { expect ask("correct {line[2..]}") == "ok {line[..1]}" }
+  })
+}
+
+test "a thermometer's offset is corrected at once and for good, and can be undone" {
+  correction: Str = "correct return_pipe 2026-01-15 onward add -0.5"
+  with_server(() => {
+    send_two_hours(_ => 1380, _ => 12, return_pipe: "35.5")
+    as_sent = ask("report 2026-01-15")
+    expect line_of(as_sent, "COP:").starts_with("2.70 overall")
+
+    wait(3m)
+    expect ask(correction) == "ok 1"
+    as_corrected = ask("report 2026-01-15")
+    expect line_of(as_corrected, "COP:").starts_with("3.00 overall")
+    restart()
+    expect ask("report 2026-01-15", "later") == as_corrected
+
+    expect line_of(ask("status", "later"), "return_pipe").starts_with("35.50")
+    expect send("return_pipe 35.5 1768435200") == "ok 1"
+    expect send("return_pipe 35 1768435200") == "ok 0 refused 1 line 1 conflict"
+
+    wait(3m)
+    expect ask("uncorrect 1", "later") == "ok"
+    expect ask("report 2026-01-15", "later") == as_sent
+    expect ask("uncorrect 1", "later") == "error: there is no correction 1"
+    restart()
+    expect ask(correction, "last") == "ok 2"
+  })
+}

@@ -2,6 +2,7 @@
 import unicode
 import ./calendar
 import ./comparison { Comparison }
+import ./corrections { Correction }
 import ./demand
 import ./heating_days { HeatingDay }
 import ./modes { Mode, Threshold }
@@ -45,6 +46,24 @@ fn status_row(sensor: Sensor, latest: Sample?, now: Int) -> List<Text> {
     calendar.clock_time(sample.at),
     if now - sample.at < sensor.lifetime { "ok" } else { "silent" },
   ]
+}
+
+pub fn list_corrections(in_force: [(Int, Correction)]) -> Text {
+  if in_force.is_empty() { return "There are no corrections." }
+  in_force.map(((number, correction)) => "{number} {correction_words(correction)}").join("\n")
+}
+
+// These are the arguments that would make it again.
+fn correction_words(correction: Correction) -> Text {
+  from = calendar.clock_minute(correction.span.from)
+  to = correction.span.to.map(end => calendar.clock_minute(end)) else "onward"
+  adjustment: Text = match correction.adjustment {
+    :add(offset) => "add {offset.text()}"
+    :times(factor) => "times {factor.text()}"
+    :drop => "drop"
+  }
+
+  "{correction.sensor.name} {from} {to} {adjustment}"
 }
 
 // ## Efficiency

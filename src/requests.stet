@@ -1,7 +1,9 @@
 // Parses a line from the owner.
-import time { Date }
-import ./calendar { Period }
+import time { Date, TimeOfDay }
+import ./calendar { Period, Span }
+import ./corrections { Adjustment, Correction, Degrees, Factor, Offset, Ratio }
 import ./modes { Threshold }
+import ./sensors { Sensor }
 
 pub type Request =
   | help
@@ -14,6 +16,9 @@ pub type Request =
   | note(date: Date, text: Text)
   | forget(date: Date)
   | notes
+  | correct(Correction)
+  | corrections
+  | uncorrect(number: Int)
 
 pub table BadRequest | message: Str {
   unknown            | "that isn't a command, so try help"
@@ -23,6 +28,15 @@ pub table BadRequest | message: Str {
   not_watts          | "the threshold is a whole number of watts, from 1 to 30000"
   too_early          | "the notebook starts in 2010"
   in_the_future      | "that day hasn't come yet"
+  not_a_sensor       | "that isn't a sensor, so try status"
+  not_a_time         | "write a time as 2027-01-31T01:30, or a date as 2027-01-31, today or yesterday"
+  skipped_minute     | "the clock skips that minute"
+  late_start         | "FROM hasn't come yet"
+  empty_span         | "the span is empty, since it doesn't end after it begins"
+  not_degrees        | "add takes degrees from -20 to 20, with two decimals at most"
+  not_a_factor       | "times takes a factor from 0.001 to 1000, with three decimals at most"
+  wrong_sensor       | "add is for the thermometers, and times is for flow and electricity"
+  not_a_number       | "write a correction's number as corrections lists it"
 }
 
 pub const help: Str = """
@@ -35,10 +49,20 @@ pub const help: Str = """
   notes               list the notes
   compare             before and after each noted change, in similar weather
   threshold WATTS     set the electricity use from which the compressor counts as running
+  correct SENSOR FROM TO add DEGREES
+                      mend a thermometer's readings
+  correct SENSOR FROM TO times FACTOR
+                      mend the readings of flow or electricity
+  correct SENSOR FROM TO drop
+                      count a sensor's readings as never sent
+  corrections         list the corrections
+  uncorrect NUMBER    remove a correction
   A date is 2027-01-31, today or yesterday.
+  A correction's FROM and TO may also be minutes, as in 2027-01-31T01:30, and TO may be onward.
   """
 
-pub fn parse(line: [u8], today: Date) -> Request fails BadRequest {
+pub fn parse(line: [u8], now: Int) -> Request fails BadRequest {
+  today = calendar.date_of(now)
   text = line.utf8() else fail :unknown
   words = text.words().list()
   match words[..] {
@@ -52,8 +76,12 @@ pub fn parse(line: [u8], today: Date) -> Request fails BadRequest {
     ["note", date, _, ..] => :note(parse_past_date(date, today), words[2..].join(" "))
     ["forget", date] => :forget(parse_date(date, today))
     ["notes"] => :notes
+    ["correct", ..] => :correct(parse_correction(words[1..], now))
+    ["corrections"] => :corrections
+    ["uncorrect", number] => :uncorrect(number.parse_digits(10) else fail :not_a_number)
     ["help" | "status" | "compare" | "threshold" | "note" | "forget" | "notes", ..] =>
       fail :arguments
+    ["corrections" | "uncorrect", ..] => fail :arguments
     else => fail :unknown
   }
 }
@@ -85,4 +113,56 @@ fn parse_past_date(word: Str, today: Date) -> Date fails BadRequest {
   date = parse_date(word, today)
   if date > today { fail :in_the_future }
   date
+}
+
+// ## Corrections
+
+fn parse_correction(words: [Str], now: Int) -> Correction fails BadRequest {
+  [name, from, to, ..] = words else fail :arguments
+  adjustment: Adjustment = match words[3..] {
+    ["add", degrees] => :add(parse_offset(degrees) else fail :not_degrees)
+    ["times", factor] => :times(parse_factor(factor) else fail :not_a_factor)
+    ["drop"] => :drop
+    else => fail :arguments
+  }
+
+  sensor = Sensor.from_name(name) else fail :not_a_sensor
+  if not corrections.suits(adjustment, sensor) { fail :wrong_sensor }
+  Correction { sensor, span: parse_span(from, to, now), adjustment }
+}
+
+fn parse_offset(word: Str) -> Offset? { Offset.of(try Degrees.read(word)) }
+
+fn parse_factor(word: Str) -> Factor? { Factor.of(try Ratio.read(word)) }
+
+fn parse_span(first: Str, last: Str, now: Int) -> Span fails BadRequest {
+  today = calendar.date_of(now)
+  from = match parse_time(first, today) {
+    :day(date) => calendar.start_of(date)
+    :minute(second) => second
+  }
+
+  if from > now { fail :late_start }
+  if last == "onward" { return Span { from, to: none } }
+
+  // No day follows 9999-12-31, so that's the same as onward.
+  to: Int? = match parse_time(last, today) {
+    :day(date) => date.plus_days(1).map(next => calendar.start_of(next))
+    :minute(second) => second
+  }
+
+  if to is some(end) and end <= from { fail :empty_span }
+  Span { from, to }
+}
+
+type Time = day(Date) | minute(first_second: Int)
+
+fn parse_time(word: Str, today: Date) -> Time fails BadRequest {
+  (day, clock) = word.cut('T')
+  minute = clock else return :day(parse_date(word, today) catch :not_a_date { fail :not_a_time })
+  date = Date.parse(day) else fail :not_a_time
+  time = TimeOfDay.parse(minute) else fail :not_a_time
+  if minute.size != "01:30".size { fail :not_a_time }
+  if date < calendar.first_date { fail :too_early }
+  :minute(calendar.second_at(date, time) else fail :skipped_minute)
 }

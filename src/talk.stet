@@ -7,6 +7,7 @@ import server/rules
 import server/store
 import ./calendar
 import ./comparison { Comparison }
+import ./corrections { Correction }
 import ./history
 import ./modes { Threshold }
 import ./pages
@@ -28,7 +29,7 @@ pub fn handle_connection(edit connection: listener.Connection) {
     connection.mark_idle()
     line = connection.read_line(max_line_size)
     now = calendar.now()
-    request = requests.parse(line, calendar.date_of(now)) catch problem {
+    request = requests.parse(line, now) catch problem {
       connection.send("error: {problem.message}\n\n")
 
       // The client may be speaking another protocol, so its later lines mustn't run as commands.
@@ -62,6 +63,9 @@ fn respond(request: Request, now: Int) -> Text {
     :note(date, text) => add_note(date, text)
     :forget(date) => forget_note(date)
     :notes => list_notes(saved)
+    :correct(correction) => correct(correction)
+    :corrections => pages.list_corrections(saved.corrections.all().to_list())
+    :uncorrect(number) => uncorrect(number)
   }
 }
 
@@ -108,4 +112,16 @@ fn list_notes(saved: State) -> Text {
   notes = saved.notes.all().to_list()
   if notes.is_empty() { return no_notes }
   notes.map(((date, note)) => "{date}  {note.text}").join("\n")
+}
+
+fn correct(correction: Correction) -> Text {
+  match database.change(rules.no_caller(), (state, _) => state.correct(correction)) {
+    :in_force(number) => "ok {number}"
+    :overlaps(number) => "error: that overlaps correction {number}"
+  }
+}
+
+fn uncorrect(number: Int) -> Text {
+  was_there = database.change(rules.no_caller(), (state, _) => state.uncorrect(number))
+  if was_there { "ok" } else { "error: there is no correction {number}" }
 }
