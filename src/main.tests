@@ -652,3 +652,148 @@ test "a thermometer's offset is corrected at once and for good, and can be undon
     expect ask(correction, "last") == "ok 2"
   })
 }
+
+// Sends two hours of the indoor sensors, a minute apart. The meter has a value for each hour.
+fn send_steady(
+  flow: Str = "12",
+  supply_pipe: Str = "40",
+  return_pipe: Str = "35",
+  radiator_pipe: Str = "40",
+  watts: [Str; 2] = ["1380", "1380"],
+) {
+  var lines = List<Text>()
+  for minute in 0..120 {
+    at = last_year + 60 * minute
+    lines.push("flow {flow} {at}")
+    lines.push("supply_pipe {supply_pipe} {at}")
+    lines.push("return_pipe {return_pipe} {at}")
+    lines.push("radiator_pipe {radiator_pipe} {at}")
+    lines.push("electricity {watts[minute / 60]} {at}")
+  }
+
+  expect send(lines.join("\n")) == "ok {lines.size}"
+}
+
+test "a log in kW is mended by a correction that came before it" {
+  with_server(() => {
+    expect ask("correct electricity 2026-01-15T01:00 2026-01-15T02:00 times 1000") == "ok 1"
+    send_steady(watts: ["1.38", "1380"])
+    report = ask("report 2026-01-15")
+    expect line_of(report, "all measured") == "2.0 8.35 2.78"
+    expect line_of(report, "Starts:") == "0, of which 0 needless"
+  })
+}
+
+test "readings that a correction takes out of range count as never sent" {
+  with_server(() => {
+    expect ask("correct electricity 2026-01-15T01:00 2026-01-15 times 1000") == "ok 1"
+    send_steady(watts: ["1.38", "1380"])
+    expect line_of(ask("report 2026-01-15"), "all measured") == "1.0 4.21 1.40"
+  })
+}
+
+test "a dropped reading above 0 W no longer has a later zero believed" {
+  with_server(() => {
+    send_steady(watts: ["1380", "0"])
+    wait(3m)
+    expect line_of(ask("report 2026-01-15"), "COP:").starts_with("3.15 overall")
+    expect ask("correct electricity 2026-01-15T01:59 2026-01-15T02:00 drop") == "ok 1"
+    expect line_of(ask("report 2026-01-15"), "COP:").starts_with("3.10 overall")
+  })
+}
+
+test "a corrected pipe turns hot water into room heating" {
+  with_server(() => {
+    send_steady(radiator_pipe: "36")
+    expect line_of(ask("report 2026-01-15"), "hot water") == "2.0 8.35 2.78"
+    expect ask("correct radiator_pipe 2026-01-15T02:00 onward add 1") == "ok 1"
+    report = ask("report 2026-01-15")
+    expect line_of(report, "hot water") == "1.0 4.14 1.38"
+    expect line_of(report, "room heating") == "1.0 4.21 1.40"
+    expect line_of(report, "Mean °C:") == "- outdoors, 37.0 to the radiators"
+  })
+}
+
+test "a corrected flow is rounded before its heat is worked out" {
+  with_server(() => {
+    send_steady(flow: "12.35")
+    expect line_of(ask("report 2026-01-15"), "all measured") == "2.0 8.59 2.78"
+    expect ask("correct flow 2026-01-15 2026-01-15 times 0.9") == "ok 1"
+    expect line_of(ask("report 2026-01-15"), "all measured") == "2.0 7.74 2.78"
+  })
+}
+
+test "a dropped reading doesn't start the notebook, and still shows in the status" {
+  with_server(() => {
+    expect send("flow 1 {last_year}") == "ok 1"
+    expect ask("correct flow 2026-01-15 2026-01-15 drop") == "ok 1"
+    expect ask(each("report", "days")) == "There are no readings yet."
+    expect line_of(ask("status"), "flow").starts_with("1.00")
+
+    expect send(lines_for(noon - 4 * 3600, morning).join("\n")) == "ok 858"
+    expect ask("report") == morning_report
+    expect ask("uncorrect 1") == "ok"
+    expect ask("report").starts_with("2026-01-15 to 2027-01-15")
+  })
+}
+
+test "of overlapping corrections that arrive at once, the confirmed one is kept" {
+  with_server(() => {
+    replies = simulate(only: [], () => {
+      tasks.map_index(2, i => ask("correct flow 2026-01-15 onward times {i + 2}", "{i}"))
+    })
+
+    expect replies.sorted() == ["error: that overlaps correction 1", "ok 1"]
+    expect replies.find("ok 1") is some(winner)
+      and ask("corrections") == "1 flow 2026-01-15T00:00 onward times {winner + 2}.000"
+  })
+}
+
+test "a reading, a correction and a removal that arrive as the hours are settled all count" {
+  with_server(() => {
+    at = noon - 3600
+    expect send("flow 10 {at}\nsupply_pipe 45 {at}\nreturn_pipe 40 {at}\nradiator_pipe 45 {at}")
+      == "ok 4"
+    expect ask("correct flow today onward drop") == "ok 1"
+    wait(Duration.from_ms((noon + 60) * 1000 - checkpoint().at))
+    replies = simulate(only: [], () => tasks.map_index(3, i => match i {
+      0 => send("electricity 1 {at}", "meter")
+      1 => ask("correct electricity today onward times 1000", "first")
+      else => ask("uncorrect 1", "second")
+    }))
+
+    expect replies == ["ok 1", "ok 2", "ok"]
+    expect line_of(ask("report"), "COP:").starts_with("3.45 overall")
+  })
+}
+
+test "whatever fails, a confirmed correction is kept, and a confirmed removal stays" {
+  with_server(() => {
+    expect ask("correct flow today onward drop") == "ok 1"
+    (made, removed) = simulate(() => {
+      (ask("correct outdoor today onward add 1", "first"), ask("uncorrect 1", "second"))
+    })
+
+    listed = ask("corrections", "later")
+    if made.starts_with("ok") {
+      expect made == "ok 2" and listed.ends_with("2 outdoor 2027-01-15T00:00 onward add 1.00")
+    }
+
+    if removed == "ok" { expect not listed.contains("flow") }
+  })
+}
+
+test "a repeated correction isn't confirmed while its first copy still waits for the disk" {
+  with_server(() => {
+    set_disk_fault(:slow(5s))
+    for owner in ["first", "repeat"] {
+      expect write_bytes(owner, "correct flow today onward drop\n", 1s).bytes().is_empty()
+    }
+
+    expect write_bytes("repeat", "", 30s).bytes() == "ok 1\n\n"
+    power_loss()
+    set_disk_fault(:ok)
+    start([])
+    expect ask("corrections") == "1 flow 2027-01-15T00:00 onward drop"
+  })
+}
