@@ -1,6 +1,8 @@
 // Compares the days before and after a settings change. The weather moves the efficiency more than
 // most settings do, so a day counts only if there's one like it on the other side.
 import time { Date }
+import ./calendar
+import ./corrections { Correction }
 import ./heating_days { HeatingDay }
 import ./summary { Summary }
 
@@ -76,6 +78,21 @@ fn pair_up(before: [HeatingDay], after: [HeatingDay]) -> List<Pair> {
   }
 
   pairs
+}
+
+// A correction that covers only part of the paired days can itself look like a gain or a loss.
+// Returns the numbers of those that do.
+pub fn partial_corrections(pairs: [Pair], in_force: [(Int, Correction)]) -> List<Int> {
+  days = pairs
+    .flat_map(pair => [pair.before.date, pair.after.date])
+    .map(date => (calendar.start_of(date), calendar.end_of(date)))
+  partial = in_force.filter(((_, correction)) => {
+    correction.adjustment is not :drop
+      and days.any(((from, to)) => correction.span.has_any(from, to))
+      and not days.all(((from, to)) => correction.span.has_all(from, to))
+  })
+
+  partial.map(((number, _)) => number)
 }
 
 pub type Verdict = too_few_pairs | better | worse | unclear

@@ -1,4 +1,6 @@
 import ./alignment { Measurement }
+import ./calendar { Span }
+import ./corrections { Adjustment }
 import ./house
 import ./pages
 import ./sensors
@@ -241,3 +243,32 @@ test "no gap in a steady house's readings changes what a comparison prints" (
   expect page_of(whole, partial) == page_of(whole, whole)
   expect page_of(partial, whole) == page_of(whole, whole)
 }
+
+// ## Corrections
+
+// Days 1 and 5 are paired, and so are days 2 and 7.
+fn is_partial(from: Int, to: Int?, adjustment: Adjustment = :add(1)) -> Bool {
+  pairs = [(1, 5), (2, 7)].map(((i, j)) => Pair { before: day(i, 0), after: day(j, 0) })
+  correction = Correction { sensor: :outdoor, span: Span { from, to }, adjustment }
+  partial_corrections(pairs, [(9, correction)]) == [9]
+}
+
+fn midnight(number: Int) -> Int { calendar.start_of(date(number)) }
+
+test "a correction is partial if it has some of the paired days' seconds, but not all" {
+  expect not is_partial(midnight(1), each<Int?>(midnight(8), none))
+  expect is_partial(midnight(1) + 1, none)
+  expect is_partial(midnight(1), midnight(8) - 1)
+
+  expect not is_partial(midnight(0), midnight(1))
+  expect is_partial(midnight(0), midnight(1) + 1)
+  expect not is_partial(midnight(8), none)
+  expect is_partial(midnight(8) - 1, none)
+
+  // The days between those that are paired don't count.
+  expect not is_partial(midnight(3), midnight(5))
+  expect not is_partial(midnight(6), midnight(7))
+  expect is_partial(midnight(5) + 60, midnight(5) + 120)
+}
+
+expect not is_partial(midnight(5), none, :drop)

@@ -797,3 +797,56 @@ test "a repeated correction isn't confirmed while its first copy still waits for
     expect ask("corrections") == "1 flow 2027-01-15T00:00 onward drop"
   })
 }
+
+// Sends 2026-01-01 to 2026-01-11, in which the return reads half a degree high.
+fn send_eleven_days() {
+  first_second = last_year - 3600 - 14 * 86_400
+  for from in first_second..first_second + 11 * 86_400 by 6 * 3600 {
+    var lines = List<Text>()
+    for at in from..from + 6 * 3600 by 60 {
+      lines.push("flow 12 {at}\nsupply_pipe 40 {at}\nreturn_pipe 35.5 {at}")
+      lines.push("radiator_pipe 40 {at}\nelectricity 1380 {at}\noutdoor 5 {at}")
+    }
+
+    expect send(lines.join("\n")) == "ok 2160"
+  }
+}
+
+test "a comparison says which corrections cover only part of its days" {
+  set_time_limit(120s)
+  with_server(() => {
+    send_eleven_days()
+    expect ask("note 2026-01-06 nothing") == "ok"
+    expect ask("correct return_pipe 2026-01-07 onward add -0.5") == "ok 1"
+    partial = ask("compare")
+    expect line_of(partial, "COP for the rooms") == "2.70 3.00"
+    expect partial.lines().last_items(2) == [
+      "It helped. The COP rose in 5 pairs, and fell in 0.",
+      "Correction 1 covers only part of these days.",
+    ]
+
+    expect ask("uncorrect 1") == "ok"
+    expect ask("correct return_pipe 2026-01-01 onward add -0.5") == "ok 2"
+    whole = ask("compare")
+    expect line_of(whole, "COP for the rooms") == "3.00 3.00"
+    expect whole.ends_with("\nNo clear difference. The COP rose in 0 pairs, and fell in 0.")
+  })
+}
+
+test "each comparison has its own warnings, in order of number, whatever its verdict" {
+  set_time_limit(120s)
+  with_server(() => {
+    for day in [8, 10, 12] { send_day(day, 5, winter_day(3)) }
+    for date in ["2027-01-09", "2027-01-11", "2027-01-13"] { expect ask("note {date} x") == "ok" }
+    expect ask("correct outdoor 2027-01-10 onward add 0.5") == "ok 1"
+    expect ask("correct flow 2027-01-08 2027-01-10T12:00 times 1.1") == "ok 2"
+    expect ask("compare").lines().filter(line => not line.contains("  ")) == [
+      "Too early to tell: it takes 5 pairs.",
+      "Correction 1 covers only part of these days.",
+      "Correction 2 covers only part of these days.",
+      "Too early to tell: it takes 5 pairs.",
+      "Correction 2 covers only part of these days.",
+      "No heating days before and after it had similar weather.",
+    ]
+  })
+}

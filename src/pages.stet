@@ -179,6 +179,13 @@ pub fn before_and_after(compared: Comparison) -> Text {
   "{figures(rows)}\n{verdict}"
 }
 
+// Each line begins with a line break, since they follow a verdict.
+pub fn warnings(partial_corrections: [Int]) -> Text {
+  partial_corrections
+    .map(number => "\nCorrection {number} covers only part of these days.")
+    .join("")
+}
+
 fn sides(compared: Comparison, label: Str, cell: fn(Summary) -> Text) -> List<Text> {
   [label, cell(compared.before), cell(compared.after)]
 }

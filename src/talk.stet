@@ -85,9 +85,11 @@ fn compare(saved: Frozen<State>, now: Int) -> Text {
   changes = saved.notes.all().keys()
   if changes.is_empty() { return no_notes }
   days = history.usable_days(saved, none, now)
+  in_force = saved.corrections.all().to_list()
   sections = saved.notes.all().to_list().map(((date, note)) => {
-    compared = Comparison(comparison.pairs_around(days, changes, date))
-    "== {date}  {note.text}\n{pages.before_and_after(compared)}"
+    pairs = comparison.pairs_around(days, changes, date)
+    warnings = pages.warnings(comparison.partial_corrections(pairs, in_force))
+    "== {date}  {note.text}\n{pages.before_and_after(Comparison(pairs))}{warnings}"
   })
 
   sections.join("\n")
