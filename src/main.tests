@@ -614,6 +614,7 @@ test "corrections are numbered, listed, and refused if they overlap or are wrong
     expect ask("correct flow 2026-01-15T01:00 2026-01-15T01:00 drop")
       == "error: the span is empty, since it doesn't end after it begins"
     expect ask("correct flow 2026-03-29T02:30 onward drop") == "error: the clock skips that minute"
+    expect ask("calibrate 2026-01-15 2026-01-17") == "error: calibrate takes 48 hours at most"
 
     listed = ask("corrections")
     expect listed == """
@@ -848,5 +849,47 @@ test "each comparison has its own warnings, in order of number, whatever its ver
       "Correction 2 covers only part of these days.",
       "No heating days before and after it had similar weather.",
     ]
+  })
+}
+
+// ## Finding the offset
+
+const no_circulation: Str = "The water didn't circulate in standby for over ten minutes."
+
+test "calibrate shows how far the pipes disagree, after any corrections" {
+  with_server(() => {
+    send_steady(supply_pipe: "25", return_pipe: "25.5", radiator_pipe: "24.75", watts: ["40", "40"])
+    expect ask("calibrate 2026-01-15T01:00 2026-01-15T01:30") == """
+      Seconds counted: 1200
+      return_pipe minus supply_pipe: 0.50 °C
+      radiator_pipe minus supply_pipe: -0.25 °C
+      """
+    expect line_of(ask("calibrate 2026-01-15T01:20 2026-01-15T01:30"), "Seconds counted:") == "600"
+    expect ask("calibrate 2026-01-15T01:00 2026-01-15T01:10") == no_circulation
+
+    expect ask("correct return_pipe 2026-01-15 onward add -0.5") == "ok 1"
+    expect ask("calibrate 2026-01-15 2026-01-15") == """
+      Seconds counted: 6660
+      return_pipe minus supply_pipe: 0.00 °C
+      radiator_pipe minus supply_pipe: -0.25 °C
+      """
+  })
+}
+
+test "calibrate counts only the seconds that are past" {
+  with_server(() => {
+    expect send(lines_for(noon - 600, [(:coasting, 11)]).join("\n")) == "ok 66"
+    expect ask(each("calibrate today today", "calibrate 2027-01-15T12:00 today")) == no_circulation
+    wait(30s)
+    expect line_of(ask("calibrate today today"), "Seconds counted:") == "30"
+  })
+}
+
+test "help lists the commands for correcting a sensor" {
+  with_server(() => {
+    help = ask("help")
+    for command in ["correct", "corrections", "uncorrect", "calibrate"] {
+      expect help.contains("\n{command} ")
+    }
   })
 }

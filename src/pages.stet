@@ -1,8 +1,9 @@
 // Words the figures for the owner to read.
 import unicode
 import ./calendar
+import ./calibration { Differences }
 import ./comparison { Comparison }
-import ./corrections { Correction }
+import ./corrections { Correction, Degrees }
 import ./demand
 import ./heating_days { HeatingDay }
 import ./modes { Mode, Threshold }
@@ -64,6 +65,17 @@ fn correction_words(correction: Correction) -> Text {
   }
 
   "{correction.sensor.name} {from} {to} {adjustment}"
+}
+
+pub fn offsets(found: Differences) -> Text {
+  (some(back), some(radiator)) = (found.return_pipe.mean(), found.radiator_pipe.mean())
+    else return "The water didn't circulate in standby for over ten minutes."
+
+  """
+    Seconds counted: {found.return_pipe.seconds}
+    return_pipe minus supply_pipe: {Degrees.units(back)} °C
+    radiator_pipe minus supply_pipe: {Degrees.units(radiator)} °C
+    """
 }
 
 // ## Efficiency

@@ -5,6 +5,8 @@ import ./corrections { Adjustment, Correction, Degrees, Factor, Offset, Ratio }
 import ./modes { Threshold }
 import ./sensors { Sensor }
 
+const max_calibration_seconds = 48 * 3600
+
 pub type Request =
   | help
   | status
@@ -19,6 +21,7 @@ pub type Request =
   | correct(Correction)
   | corrections
   | uncorrect(number: Int)
+  | calibrate(from: Int, to: Int)
 
 pub table BadRequest | message: Str {
   unknown            | "that isn't a command, so try help"
@@ -37,6 +40,7 @@ pub table BadRequest | message: Str {
   not_a_factor       | "times takes a factor from 0.001 to 1000, with three decimals at most"
   wrong_sensor       | "add is for the thermometers, and times is for flow and electricity"
   not_a_number       | "write a correction's number as corrections lists it"
+  long_span          | "calibrate takes 48 hours at most"
 }
 
 pub const help: Str = """
@@ -57,8 +61,9 @@ pub const help: Str = """
                       count a sensor's readings as never sent
   corrections         list the corrections
   uncorrect NUMBER    remove a correction
+  calibrate FROM TO   how far the pipes disagree while the water circulates in standby
   A date is 2027-01-31, today or yesterday.
-  A correction's FROM and TO may also be minutes, as in 2027-01-31T01:30, and TO may be onward.
+  correct and calibrate also take minutes, as in 2027-01-31T01:30. A correction's TO may be onward.
   """
 
 pub fn parse(line: [u8], now: Int) -> Request fails BadRequest {
@@ -79,9 +84,10 @@ pub fn parse(line: [u8], now: Int) -> Request fails BadRequest {
     ["correct", ..] => :correct(parse_correction(words[1..], now))
     ["corrections"] => :corrections
     ["uncorrect", number] => :uncorrect(number.parse_digits(10) else fail :not_a_number)
+    ["calibrate", from, to] => parse_calibrate(from, to, now)
     ["help" | "status" | "compare" | "threshold" | "note" | "forget" | "notes", ..] =>
       fail :arguments
-    ["corrections" | "uncorrect", ..] => fail :arguments
+    ["corrections" | "uncorrect" | "calibrate", ..] => fail :arguments
     else => fail :unknown
   }
 }
@@ -134,6 +140,13 @@ fn parse_correction(words: [Str], now: Int) -> Correction fails BadRequest {
 fn parse_offset(word: Str) -> Offset? { Offset.of(try Degrees.read(word)) }
 
 fn parse_factor(word: Str) -> Factor? { Factor.of(try Ratio.read(word)) }
+
+fn parse_calibrate(first: Str, last: Str, now: Int) -> Request fails BadRequest {
+  span = parse_span(first, last, now)
+  to = span.to else fail :long_span
+  if to - span.from > max_calibration_seconds { fail :long_span }
+  :calibrate(span.from, to)
+}
 
 fn parse_span(first: Str, last: Str, now: Int) -> Span fails BadRequest {
   today = calendar.date_of(now)

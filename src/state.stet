@@ -7,6 +7,7 @@ import time { Date }
 import server/saved_state
 import server/store
 import ./alignment { Timeline }
+import ./calibration { Differences }
 import ./corrections { Correction }
 import ./figures
 import ./modes { Threshold }
@@ -172,6 +173,14 @@ fn State.summarize_readings(self, from: Int, to: Int) -> Summary {
   whole = summary.summarize(timeline, from, to, @threshold)
   proof any_mirror_will_do(whole, timeline, @readings, from, to, @threshold)
   whole
+}
+
+// Covers the seconds from `from` up to `to`, which is left out.
+pub fn State.compare_pipes(self, from: Int, to: Int) -> Differences {
+  require from <= to
+
+  timeline = @timeline(from - calibration.settling_time, to)
+  calibration.compare_pipes(timeline, from, to, @threshold)
 }
 
 // ## Hours

@@ -11,7 +11,7 @@ import ./tally { Tally }
 // A temperature's mean over the seconds in which it was known.
 pub data Average { seconds: Int = 0, sum: Int = 0 }
 
-fn Average.add(edit self, other: Average) {
+pub fn Average.add(edit self, other: Average) {
   @seconds += other.seconds
   @sum += other.sum
 }

@@ -66,6 +66,8 @@ fn respond(request: Request, now: Int) -> Text {
     :correct(correction) => correct(correction)
     :corrections => pages.list_corrections(saved.corrections.all().to_list())
     :uncorrect(number) => uncorrect(number)
+    :calibrate(from, to) =>
+      pages.offsets(store.read_state(saved, state => state.compare_pipes(from, min(to, now))))
   }
 }
 
