@@ -20,11 +20,15 @@ pub table suits(adjustment: Adjustment, sensor: Sensor) -> Bool {
 pub data Correction { sensor: Sensor, span: Span, adjustment: Adjustment }
 
 pub fn Correction.covers(self, sensor: Sensor, second: Int) -> Bool {
+  claim result == @applies_to(sensor, second)
+
   @sensor == sensor and @span.has(second)
 }
 
 // A drop may overlap anything, since it wins.
 pub fn Correction.clashes_with(self, other: Correction) -> Bool {
+  claim result == @overlaps(other)
+
   @adjustment is not :drop
     and other.adjustment is not :drop
     and (@covers(other.sensor, other.span.from) or other.covers(@sensor, @span.from))
@@ -32,6 +36,8 @@ pub fn Correction.clashes_with(self, other: Correction) -> Bool {
 
 // Returns none if the reading counts as never sent.
 fn Correction.apply(self, sent: Hundredths) -> Hundredths? {
+  claim every value: Hundredths { (result == value) == @gives(sent, value) }
+
   value = match @adjustment {
     :add(offset) => sent + offset.units
     :times(factor) => (sent * factor.units + 500).floor_div(1000)
@@ -43,10 +49,47 @@ fn Correction.apply(self, sent: Hundredths) -> Hundredths? {
 
 // Returns none if the reading counts as never sent.
 pub fn corrected(in_force: [Correction], sensor: Sensor, sent: Sample) -> Sample? {
+  claim if result is some(sample) { sample.at == sent.at }
+  claim if every a in in_force {
+    every b in in_force { a == b or not a.overlaps(b) }
+  } {
+    every value: Hundredths {
+      (result?.value == value)
+        == ((value == sent.value or any one in in_force { one.applies_to(sensor, sent.at) })
+          and every one in in_force {
+            if one.applies_to(sensor, sent.at) { one.gives(sent.value, value) }
+          })
+    }
+  }
+
   var value = sent.value
   for correction in in_force {
     if correction.covers(sensor, sent.at) { value = try correction.apply(sent.value) }
   }
 
   Sample { at: sent.at, value }
+}
+
+// ## Terms for the claims
+
+pub spec fn Correction.applies_to(self, sensor: Sensor, second: Int) -> Bool {
+  sensor == @sensor and second >= @span.from and not (@span.to is some(end) and second >= end)
+}
+
+// Whether they share a second of one sensor, and neither is a drop.
+pub spec fn Correction.overlaps(self, other: Correction) -> Bool {
+  later_start = max(@span.from, other.span.from)
+  @adjustment != :drop
+    and other.adjustment != :drop
+    and @applies_to(@sensor, later_start)
+    and other.applies_to(@sensor, later_start)
+}
+
+// This is README.md's rule for what a reading becomes. Nothing comes of a drop.
+pub spec fn Correction.gives(self, sent: Int, value: Int) -> Bool {
+  100 * @sensor.lowest <= value <= 100 * @sensor.highest and match @adjustment {
+    :add(offset) => value - sent == offset.units
+    :times(factor) => -500 < 1000 * value - sent * factor.units <= 500
+    :drop => false
+  }
 }

@@ -144,22 +144,44 @@ fn State.sent_samples(self, sensor: Sensor, from: Int, to: Int) -> List<Sample> 
 
 // What every figure goes by.
 fn State.samples(self, sensor: Sensor, from: Int, to: Int) -> List<Sample> {
+  claim if are_apart(@corrections) {
+    every sample: Sample {
+      result.has(sample)
+        == (from <= sample.at < to and counts(@readings, @corrections, sensor, sample))
+    }
+  }
+
   nearby = @corrections.all()
     .values()
     .filter(correction => correction.sensor == sensor and correction.span.has_any(from, to))
 
   // This spares `first_hour` from reading all of a long log that was dropped.
-  if nearby.any(
-    correction => correction.adjustment is :drop and correction.span.has_all(from, to)
-  ) {
+  whole_drop = nearby.first_where(one => one.adjustment is :drop and one.span.has_all(from, to))
+  if whole_drop is some(dropped) {
+    proof a_drop_wins(dropped, @readings, @corrections)
     return []
   }
 
-  @sent_samples(sensor, from, to).filter_map(sent => corrections.corrected(nearby, sensor, sent))
+  sent = @sent_samples(sensor, from, to)
+  var samples = List<Sample>()
+  for done, next in sent {
+    invariant if are_apart(@corrections) {
+      every sample: Sample {
+        samples.has(sample)
+          == (counts(@readings, @corrections, sensor, sample)
+            and any earlier in sent[..done] { earlier.at == sample.at })
+      }
+    }
+
+    proof nearby_corrections_decide(nearby, @readings, @corrections, sensor, next)
+    if corrections.corrected(nearby, sensor, next) is some(sample) { samples.push(sample) }
+  }
+
+  samples
 }
 
 fn State.timeline(self, from: Int, to: Int) -> Timeline {
-  claim mirrors(result, @readings, from, to)
+  claim if are_apart(@corrections) { mirrors(result, @readings, @corrections, from, to) }
 
   // A proof can't follow a read of the disk inside the closure that Timeline takes.
   samples = Sensor.all.map(sensor => @samples(sensor, from - reach(sensor), to))
@@ -167,11 +189,13 @@ fn State.timeline(self, from: Int, to: Int) -> Timeline {
 }
 
 fn State.summarize_readings(self, from: Int, to: Int) -> Summary {
-  claim is_fresh(result, @readings, from, to, @threshold)
+  claim if are_apart(@corrections) {
+    is_fresh(result, @readings, @corrections, from, to, @threshold)
+  }
 
   timeline = @timeline(from, to)
   whole = summary.summarize(timeline, from, to, @threshold)
-  proof any_mirror_will_do(whole, timeline, @readings, from, to, @threshold)
+  proof any_mirror_will_do(whole, timeline, @readings, @corrections, from, to, @threshold)
   whole
 }
 
@@ -204,22 +228,29 @@ pub fn State.summarize(self, from: Int, to: Int) -> Summary {
   // Every second is counted once.
   claim if @is_valid() and from <= to { result.tally.counted() == to - from }
 
-  // Each figure is what all the saved readings give, whenever they came and whatever was settled.
+  // Each figure is what all the corrected readings give, whenever they and the corrections came,
+  // and whatever was settled.
   claim if @is_valid() and from <= to {
     every timeline: Timeline {
-      if has_just(timeline, @readings) { result.describes(timeline, from, to, @threshold) }
+      if has_just(timeline, @readings, @corrections) {
+        result.describes(timeline, from, to, @threshold)
+      }
     }
   }
 
   var total = Summary {}, start = from
   while start < to {
-    invariant if @is_valid() { is_fresh(total, @readings, from, start, @threshold) }
+    invariant if @is_valid() {
+      is_fresh(total, @readings, @corrections, from, start, @threshold)
+    }
 
     end = min(hour_of(start) + hour_size, to)
     part = @summarize_within_hour(start, end)
     spec earlier = total
     total.add(part)
-    proof fresh_parts_join(earlier, part, total, @readings, from, start, end, @threshold)
+    proof fresh_parts_join(
+      earlier, part, total, @readings, @corrections, from, start, end, @threshold,
+    )
     start = end
   }
 
@@ -228,13 +259,15 @@ pub fn State.summarize(self, from: Int, to: Int) -> Summary {
 
 fn State.summarize_within_hour(self, from: Int, to: Int) -> Summary {
   proved require from < to <= hour_of(from) + hour_size
-  claim if @is_valid() { is_fresh(result, @readings, from, to, @threshold) }
+  claim if @is_valid() {
+    is_fresh(result, @readings, @corrections, from, to, @threshold)
+  }
 
   match @hours.get(hour_of(from)) {
     none => {
       var silent = Summary {}
       silent.tally.add_unknown_seconds(to - from)
-      proof silence_is_fresh(silent, @readings, from, to, @threshold)
+      proof silence_is_fresh(silent, @readings, @corrections, from, to, @threshold)
       silent
     }
     some(Hour { summary: some(whole) }) if to - from == hour_size => whole
@@ -277,6 +310,9 @@ pub type Outcome = in_force(Int) | overlaps(Int)
 
 // Repeating a correction is harmless, so it can be retried.
 pub fn State.correct(edit self, correction: Correction) -> Outcome {
+  claim if (old self).is_valid() { @is_valid() }
+  claim has_same_notes(self, old self)
+
   listed = @corrections.all().to_list()
   if listed.first_where(row => row.1 == correction) is some(same) { return :in_force(same.0) }
   if listed.first_where(row => row.1.clashes_with(correction)) is some(other) {
@@ -286,21 +322,40 @@ pub fn State.correct(edit self, correction: Correction) -> Outcome {
   @corrections_made += 1
   @corrections.insert(@corrections_made, correction)
   @unsettle(correction)
+  proof other_hours_stay_valid(old self, self, @corrections_made, correction)
   :in_force(@corrections_made)
 }
 
 // Returns false if there's no such correction.
 pub fn State.uncorrect(edit self, number: Int) -> Bool {
+  claim if (old self).is_valid() { @is_valid() }
+  claim has_same_notes(self, old self)
+
   correction = @corrections.get(number) else return false
   @corrections.remove(number)
   @unsettle(correction)
+  proof other_hours_stay_valid(old self, self, number, correction)
   true
 }
 
 // Throws away the summaries that the correction can affect, and keeps the others.
 fn State.unsettle(edit self, correction: Correction) {
+  claim every hour: Int {
+    @hours.row(hour)
+      == if (old @hours).row(hour) is not none and is_within_reach(correction, hour) {
+        stale
+      } else {
+        (old @hours).row(hour)
+      }
+  }
+
   end = correction.span.to.map(to => to + reach(correction.sensor))
-  for hour in @hours.all().from(hour_of(correction.span.from)).before(end).keys() {
+  hours = @hours.all().from(hour_of(correction.span.from)).before(end).keys()
+  for done, hour in hours {
+    invariant every other: Int {
+      @hours.row(other) == if hours[..done].has(other) { stale } else { (old @hours).row(other) }
+    }
+
     @hours.put(hour, stale)
   }
 }
@@ -339,6 +394,42 @@ spec fn is_saved(readings: Readings, sensor: Sensor, sample: Sample) -> Bool {
   readings.row((sensor.name, sample.at)) == sample.value
 }
 
+// Whether this is one of the corrected readings. Every correction that applies to it has to give
+// its value, so a drop wins. If none applies, it has the value that was sent.
+spec fn counts(
+  readings: Readings,
+  corrections: Corrections,
+  sensor: Sensor,
+  sample: Sample,
+) -> Bool {
+  opaque
+
+  claim if result {
+    readings.row((sensor.name, sample.at)) is some(sent)
+      and is_saved(readings, sensor, Sample { at: sample.at, value: sent })
+  }
+
+  readings.row((sensor.name, sample.at)) is some(sent)
+    and (sample.value == sent or any number: Int {
+      corrections.row(number) is some(correction) and correction.applies_to(sensor, sample.at)
+    })
+    and every number: Int {
+      if corrections.row(number) is some(correction) and correction.applies_to(sensor, sample.at) {
+        correction.gives(sent, sample.value)
+      }
+    }
+}
+
+spec fn are_apart(corrections: Corrections) -> Bool {
+  every i: Int {
+    every j: Int {
+      if i != j and corrections.row(i) is some(a) and corrections.row(j) is some(b) {
+        a != b and not a.overlaps(b)
+      }
+    }
+  }
+}
+
 pub spec fn State.has(self, reading: Reading) -> Bool {
   is_saved(@readings, reading.sensor, reading.sample)
 }
@@ -352,35 +443,44 @@ spec fn has_same_notes(a: State, b: State) -> Bool {
   every day: Date { a.notes.row(day) == b.notes.row(day) }
 }
 
-spec fn has_just(timeline: Timeline, readings: Readings) -> Bool {
+spec fn has_just(timeline: Timeline, readings: Readings, corrections: Corrections) -> Bool {
   every sensor: Sensor {
     every sample: Sample {
-      timeline.has(sensor, sample) == is_saved(readings, sensor, sample)
+      timeline.has(sensor, sample) == counts(readings, corrections, sensor, sample)
     }
   }
 }
 
-// Whether the timeline has just the saved readings, of those that can affect this period.
-spec fn mirrors(timeline: Timeline, readings: Readings, from: Int, to: Int) -> Bool {
+// Whether the timeline has just the corrected readings, of those that can affect this period.
+spec fn mirrors(
+  timeline: Timeline,
+  readings: Readings,
+  corrections: Corrections,
+  from: Int,
+  to: Int,
+) -> Bool {
   every sensor: Sensor {
     every sample: Sample {
       if from - reach(sensor) < sample.at < to {
-        timeline.has(sensor, sample) == is_saved(readings, sensor, sample)
+        timeline.has(sensor, sample) == counts(readings, corrections, sensor, sample)
       }
     }
   }
 }
 
-// Whether it's what the saved readings give for this period.
+// Whether it's what the corrected readings give for this period.
 spec fn is_fresh(
   summary: Summary,
   readings: Readings,
+  corrections: Corrections,
   from: Int,
   to: Int,
   threshold: Threshold,
 ) -> Bool {
   summary.tally.counted() == to - from and every timeline: Timeline {
-    if mirrors(timeline, readings, from, to) { summary.describes(timeline, from, to, threshold) }
+    if mirrors(timeline, readings, corrections, from, to) {
+      summary.describes(timeline, from, to, threshold)
+    }
   }
 }
 
@@ -392,18 +492,24 @@ spec fn is_silent(readings: Readings, from: Int, to: Int) -> Bool {
   }
 }
 
+spec fn is_within_reach(correction: Correction, hour: Int) -> Bool {
+  hour >= hour_of(correction.span.from)
+    and not (correction.span.to is some(end) and hour >= end + reach(correction.sensor))
+}
+
 spec fn State.is_valid_at(self, hour: Int) -> Bool {
   match @hours.row(hour) {
     none => is_silent(@readings, hour, hour + hour_size)
     some(Hour { summary: some(whole) }) =>
-      is_fresh(whole, @readings, hour, hour + hour_size, @threshold)
+      is_fresh(whole, @readings, @corrections, hour, hour + hour_size, @threshold)
     some(_) => true
   }
 }
 
-// No settled hour is out of date, and no reading stands in an hour that has no row.
+// No corrections clash, no settled hour is out of date, and no reading stands in an hour that has
+// no row.
 spec fn State.is_valid(self) -> Bool {
-  every hour: Int {
+  are_apart(@corrections) and every hour: Int {
     if hour.floor_mod(hour_size) == 0 { @is_valid_at(hour) }
   }
 }

@@ -5,18 +5,24 @@ proof fn any_mirror_will_do(
   whole: Summary,
   timeline: Timeline,
   readings: Readings,
+  corrections: Corrections,
   from: Int,
   to: Int,
   threshold: Threshold,
 ) {
-  require mirrors(timeline, readings, from, to) and whole.describes(timeline, from, to, threshold)
+  require whole.describes(timeline, from, to, threshold)
   require whole.tally.counted() == to - from
-  claim is_fresh(whole, readings, from, to, threshold)
+  claim if mirrors(timeline, readings, corrections, from, to) {
+    is_fresh(whole, readings, corrections, from, to, threshold)
+  }
 
+  if not mirrors(timeline, readings, corrections, from, to) { return }
   prove every other: Timeline {
-    if mirrors(other, readings, from, to) { whole.describes(other, from, to, threshold) }
+    if mirrors(other, readings, corrections, from, to) {
+      whole.describes(other, from, to, threshold)
+    }
   } by {
-    if mirrors(other, readings, from, to) {
+    if mirrors(other, readings, corrections, from, to) {
       figures.only_nearby_samples_matter(timeline, other, from, to, threshold)
     }
   }
@@ -25,6 +31,7 @@ proof fn any_mirror_will_do(
 proof fn silence_is_fresh(
   silent: Summary,
   readings: Readings,
+  corrections: Corrections,
   from: Int,
   to: Int,
   threshold: Threshold,
@@ -34,13 +41,17 @@ proof fn silence_is_fresh(
     silent.figure(figure) == if figure is :unknown_seconds { to - from } else { 0 }
   }
 
-  claim if is_silent(readings, from, to) { is_fresh(silent, readings, from, to, threshold) }
+  claim if is_silent(readings, from, to) {
+    is_fresh(silent, readings, corrections, from, to, threshold)
+  }
 
   if is_silent(readings, from, to) {
     prove every timeline: Timeline {
-      if mirrors(timeline, readings, from, to) { silent.describes(timeline, from, to, threshold) }
+      if mirrors(timeline, readings, corrections, from, to) {
+        silent.describes(timeline, from, to, threshold)
+      }
     } by {
-      if mirrors(timeline, readings, from, to) {
+      if mirrors(timeline, readings, corrections, from, to) {
         figures.silence_is_unknown(timeline, from, to, threshold)
       }
     }
@@ -52,6 +63,7 @@ proof fn fresh_parts_join(
   second: Summary,
   joined: Summary,
   readings: Readings,
+  corrections: Corrections,
   from: Int,
   cut: Int,
   to: Int,
@@ -63,8 +75,71 @@ proof fn fresh_parts_join(
     joined.figure(figure) == first.figure(figure) + second.figure(figure)
   }
 
-  claim if is_fresh(first, readings, from, cut, threshold)
-      and is_fresh(second, readings, cut, to, threshold) {
-    is_fresh(joined, readings, from, to, threshold)
+  claim if is_fresh(first, readings, corrections, from, cut, threshold)
+      and is_fresh(second, readings, corrections, cut, to, threshold) {
+    is_fresh(joined, readings, corrections, from, to, threshold)
+  }
+}
+
+proof fn nearby_corrections_decide(
+  nearby: [Correction],
+  readings: Readings,
+  in_force: Corrections,
+  sensor: Sensor,
+  sent: Sample,
+) {
+  require is_saved(readings, sensor, sent)
+  require every correction in nearby {
+    any number: Int { in_force.row(number) == correction }
+  }
+
+  require every number: Int {
+    if in_force.row(number) is some(correction) and correction.applies_to(sensor, sent.at) {
+      nearby.has(correction)
+    }
+  }
+
+  claim if are_apart(in_force) {
+    every sample: Sample {
+      (corrections.corrected(nearby, sensor, sent) == sample)
+        == (sample.at == sent.at and counts(readings, in_force, sensor, sample))
+    }
+  }
+}
+
+proof fn a_drop_wins(dropped: Correction, readings: Readings, in_force: Corrections) {
+  require dropped.adjustment is :drop and any number: Int { in_force.row(number) == dropped }
+  claim every sample: Sample {
+    not (dropped.applies_to(dropped.sensor, sample.at)
+      and counts(readings, in_force, dropped.sensor, sample))
+  }
+}
+
+// Making or removing a correction changes no figure outside its reach.
+proof fn other_hours_stay_valid(before: State, after: State, number: Int, correction: Correction) {
+  require identical(after.readings, before.readings) and after.threshold == before.threshold
+  require every other: Int {
+    other == number or after.corrections.row(other) == before.corrections.row(other)
+  }
+
+  require before.corrections.row(number) is none or before.corrections.row(number) == correction
+  require after.corrections.row(number) is none or after.corrections.row(number) == correction
+  require every hour: Int {
+    after.hours.row(hour)
+      == if before.hours.row(hour) is not none and is_within_reach(correction, hour) {
+        stale
+      } else {
+        before.hours.row(hour)
+      }
+  }
+
+  claim if before.is_valid() and are_apart(after.corrections) { after.is_valid() }
+
+  prove every sensor: Sensor {
+    every sample: Sample {
+      correction.applies_to(sensor, sample.at)
+        or counts(after.readings, after.corrections, sensor, sample)
+          == counts(before.readings, before.corrections, sensor, sample)
+    }
   }
 }
