@@ -74,9 +74,12 @@ pub State is saved_state.Stored {
     kept_readings = tx.keeps_rule("a saved reading is never changed or removed", readings_are_kept)
     proved require kept_readings
 
-    // No change leaves an hour's summary out of date.
     if not tx.skips_proof {
+      // No change leaves an hour's summary out of date.
       proved require if before.is_valid() { after.is_valid() }
+
+      // No correction's number is used again.
+      proved require after.corrections_made >= before.corrections_made
     }
   }
 }
@@ -202,9 +205,27 @@ fn State.summarize_readings(self, from: Int, to: Int) -> Summary {
 // Covers the seconds from `from` up to `to`, which is left out.
 pub fn State.compare_pipes(self, from: Int, to: Int) -> Differences {
   require from <= to
+  claim if @is_valid() {
+    every timeline: Timeline {
+      if has_just(timeline, @readings, @corrections) {
+        result.describes(timeline, from, to, @threshold)
+      }
+    }
+  }
 
   timeline = @timeline(from - calibration.settling_time, to)
-  calibration.compare_pipes(timeline, from, to, @threshold)
+  found = calibration.compare_pipes(timeline, from, to, @threshold)
+  prove every other: Timeline {
+    if @is_valid() and has_just(other, @readings, @corrections) {
+      found.describes(other, from, to, @threshold)
+    }
+  } by {
+    if @is_valid() and has_just(other, @readings, @corrections) {
+      calibration.only_nearby_samples_matter(found, timeline, other, from, to, @threshold)
+    }
+  }
+
+  found
 }
 
 // ## Hours
@@ -310,6 +331,34 @@ pub type Outcome = in_force(Int) | overlaps(Int)
 
 // Repeating a correction is harmless, so it can be retried.
 pub fn State.correct(edit self, correction: Correction) -> Outcome {
+  // It keeps its number or gets the next one, and no other correction changes.
+  claim if result is :in_force(given) {
+    every number: Int {
+      @corrections.row(number)
+        == if number == given { correction } else { (old @corrections).row(number) }
+    }
+  }
+
+  claim if result is :in_force(given) {
+    if any number: Int { (old @corrections).row(number) == correction } {
+      identical(self, old self)
+    } else {
+      given == @corrections_made == old @corrections_made + 1
+    }
+  }
+
+  // It's refused only for an overlap, and that changes nothing.
+  claim if result is :overlaps(named) {
+    identical(self, old self)
+      and @corrections.row(named) is some(other)
+      and other.overlaps(correction)
+      and every number: Int {
+        if @corrections.row(number) is some(one) {
+          one != correction and (number >= named or not one.overlaps(correction))
+        }
+      }
+  }
+
   claim if (old self).is_valid() { @is_valid() }
   claim has_same_notes(self, old self)
 
@@ -328,6 +377,11 @@ pub fn State.correct(edit self, correction: Correction) -> Outcome {
 
 // Returns false if there's no such correction.
 pub fn State.uncorrect(edit self, number: Int) -> Bool {
+  claim result == ((old @corrections).row(number) is not none)
+  claim every other: Int {
+    @corrections.row(other) == if other == number { none } else { (old @corrections).row(other) }
+  }
+
   claim if (old self).is_valid() { @is_valid() }
   claim has_same_notes(self, old self)
 
