@@ -234,14 +234,53 @@ fn hour_of(second: Int) -> Int { second - second.floor_mod(hour_size) }
 
 // Returns the hour of the first reading that counts.
 pub fn State.first_hour(self) -> Int? {
-  for row in @hours.all() {
-    hour = row.key()
-    for sensor in Sensor.all {
-      if not @samples(sensor, hour, hour + hour_size).is_empty() { return hour }
+  // A report with no dates leaves out no reading that counts, and begins with one.
+  claim if @is_valid() {
+    every sensor: Sensor {
+      every sample: Sample {
+        if counts(@readings, @corrections, sensor, sample) {
+          result is some(hour) and hour <= sample.at
+        }
+      }
     }
   }
 
+  claim if @is_valid() and result is some(hour) { @has_readings_in(hour) }
+
+  proof every_reading_has_its_hour(self)
+  for row in @hours.all() {
+    invariant if @is_valid() {
+      every hour: Int {
+        if @hours.row(hour) is not none and _rest.rows_left().get(hour) is none {
+          not @has_readings_in(hour)
+        }
+      }
+    }
+
+    if @is_heard_in(row.key()) { return row.key() }
+  }
+
   none
+}
+
+fn State.is_heard_in(self, hour: Int) -> Bool {
+  claim if @is_valid() { result == @has_readings_in(hour) }
+
+  for done, sensor in Sensor.all {
+    invariant if @is_valid() {
+      every earlier: Sensor {
+        every sample: Sample {
+          not (Int(earlier) < done
+            and hour <= sample.at < hour + hour_size
+            and counts(@readings, @corrections, earlier, sample))
+        }
+      }
+    }
+
+    if not @samples(sensor, hour, hour + hour_size).is_empty() { return true }
+  }
+
+  false
 }
 
 // Covers the seconds from `from` up to `to`, which is left out.
@@ -472,6 +511,14 @@ spec fn counts(
         correction.gives(sent, sample.value)
       }
     }
+}
+
+spec fn State.has_readings_in(self, hour: Int) -> Bool {
+  any sensor: Sensor {
+    any sample: Sample {
+      hour <= sample.at < hour + hour_size and counts(@readings, @corrections, sensor, sample)
+    }
+  }
 }
 
 spec fn are_apart(corrections: Corrections) -> Bool {

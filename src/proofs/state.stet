@@ -143,3 +143,14 @@ proof fn other_hours_stay_valid(before: State, after: State, number: Int, correc
     }
   }
 }
+
+proof fn every_reading_has_its_hour(state: State) {
+  claim every sensor: Sensor {
+    every sample: Sample {
+      if state.is_valid() and counts(state.readings, state.corrections, sensor, sample) {
+        state.hours.row(hour_of(sample.at)) is not none
+          and state.has_readings_in(hour_of(sample.at))
+      }
+    }
+  }
+}
