@@ -24,11 +24,12 @@ pub fn compare_pipes(timeline: Timeline, from: Int, to: Int, threshold: Threshol
 
   var found = Differences {}, run = 0
   for second in from - settling_time..to {
+    // `run` is how many seconds in a row have circulated, and `found` has those that counted.
+    invariant found.describes(timeline, from, max(from, second), threshold)
     invariant 0 <= run <= second - (from - settling_time)
     invariant every at in second - run..second { circulates(timeline, at, threshold) }
     invariant run == second - (from - settling_time)
       or not circulates(timeline, second - run - 1, threshold)
-    invariant found.describes(timeline, from, max(from, second), threshold)
 
     prove figures.measured_at(timeline, second) == timeline.measurement(second)
     prove if second >= from {
