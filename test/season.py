@@ -88,5 +88,26 @@ with server() as process:
     check_near("the weather", *numbers(comparison, "outdoors °C"), 0.3)
     assert "It helped." in comparison
 
+    # A warmer return since the change hides its gain, until that's undone.
+    assert page(f"correct return_pipe {house.change_date} onward add 1") == "ok 1"
+    spoiled = page("compare")
+    assert "It helped." not in spoiled
+    assert spoiled.endswith("\nCorrection 1 covers only part of these days.")
+    assert page("uncorrect 1") == "ok"
+    assert page("compare") == comparison
+
+    # This is the most that calibrate can be given: 48 hours of a reading every second.
+    midnight = 1705273200  # 2024-01-15
+    values = dict(electricity=40, flow=12, supply_pipe=25, return_pipe=25.5, radiator_pipe=24.75)
+    seconds = range(midnight - 600, midnight + 48 * 3600)
+    lines = (f"{name} {value} {at}" for at in seconds for name, value in values.items())
+    model.send(PORT, TOKEN, lines, per_datagram=2200)
+    assert page("correct return_pipe 2024-01-16 2024-01-16 add -0.5") == "ok 2"
+    assert page("calibrate 2024-01-15 2024-01-16").splitlines() == [
+        "Seconds counted: 172800",
+        "return_pipe minus supply_pipe: 0.25 °C",
+        "radiator_pipe minus supply_pipe: -0.25 °C",
+    ]
+
     process.terminate()
     assert process.wait(20) == 0
