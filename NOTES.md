@@ -20,6 +20,7 @@ None.
 - Readings are kept for good, even those that a correction drops.
 - By rule 8, a report with no dates begins on the day of the first reading that isn't dropped. If all are, it says that there are no readings yet.
 - A correction's decimals are counted without trailing zeros, so `add 0.500` is `add 0.5`. `add 0` and `times 1` are corrections like any other.
+- A TO of 9999-12-31 is the same as `onward`.
 - Correcting one day doesn't make a year's report slow.
 - The warning that a correction covers only part of the paired days follows any verdict, even `Too early to tell`. It goes by each correction's own span, whether or not the sensor has readings there.
 - `calibrate` counts real hours, so it refuses `onward`, and two dates of which one has 25 hours. The 600 seconds may lie before its span, and the present second isn't past. A mean that's exactly halfway goes to the even hundredth.

@@ -44,7 +44,7 @@ Each can report at its own rate, and a reading stands until the next or until it
 Before you install them:
 - **The third thermometer is needed,** on the radiators' pipe, to tell the rooms from the tank. Without it, every second is unknown.
 - **It has to follow the supply within 3 °C** while the rooms are heated. One that lags by a minute, or reads low, turns room heating into hot water and hides needless restarts.
-- **The supply's and the return's thermometers are taken to agree.** An offset of 0.3 °C can move the COP by a tenth of its value.
+- **The supply's and the return's thermometers are taken to agree.** An offset of 0.3 °C can move the COP by a tenth of its value, so [find it and correct it](#correcting-a-sensor).
 - **A heater in the tank may count as room heating,** if it's on the same meter. That lowers the COP for the rooms, and counts as a start.
 - **Cooling counts as defrosting,** and is subtracted from the heat.
 - **The heat formula is for plain water,** with no glycol.
@@ -61,7 +61,7 @@ A datagram has the token, and then lines of `NAME VALUE [UNIX_SECONDS]`. A readi
 | `retry` | Saving failed, so send it again |
 | nothing | The token is wrong, or a datagram was lost |
 
-A sensor has one value for a second, rounded to hundredths. The same value again is `ok`. A different one is a `conflict`, and the first is kept, also within one datagram and for readings without a time. So check a log's units before you load it, since it can't be mended.
+A sensor has one value for a second, rounded to hundredths. The same value again is `ok`. A different one is a `conflict`, and the first is kept, also within one datagram and for readings without a time. So to mend a log that's in the wrong unit, use `correct`, and don't send it again.
 
 ## Commands
 Connect to `--port` from the same machine, which needs no sign-in. A command is one line, and its reply ends with an empty line. A date is `2027-01-31`, `today` or `yesterday`, in Dutch time.
@@ -75,6 +75,43 @@ Connect to `--port` from the same machine, which needs no sign-in. A command is 
     notes               list the notes
     compare             before and after each noted change, in similar weather
     threshold WATTS     set the electricity use from which the compressor counts as running
+    correct SENSOR FROM TO add DEGREES
+                        mend a thermometer's readings
+    correct SENSOR FROM TO times FACTOR
+                        mend the readings of flow or electricity
+    correct SENSOR FROM TO drop
+                        count a sensor's readings as never sent
+    corrections         list the corrections
+    uncorrect NUMBER    remove a correction
+    calibrate FROM TO   how far the pipes disagree while the water circulates in standby
+
+## Correcting a sensor
+To find a thermometer's offset, let the water circulate with the compressor off for half an hour. The pipes should then agree. Ask how far they didn't:
+
+    demo/ask.py 7301 calibrate 2026-01-15T01:00 2026-01-15T01:30
+
+    Seconds counted: 1200
+    return_pipe minus supply_pipe: 0.50 °C
+    radiator_pipe minus supply_pipe: -0.25 °C
+
+Add the opposite of each difference, from the day that the thermometer was installed:
+
+    demo/ask.py 7301 correct return_pipe 2026-01-01 onward add -0.5
+    demo/ask.py 7301 correct radiator_pipe 2026-01-01 onward add 0.25
+
+`calibrate` goes by the corrected readings, so it now shows 0.00 for both. Its span is 48 hours at most. A second counts if it's past, and if it and the 600 seconds before it are all standby with a flow above 0.
+
+A correction applies to the sensor's readings that are dated in its span, including those that arrive later. It's answered with `ok` and its number once it's on disk. Repeating it gives the same number, and no number is used again.
+- **FROM and TO** are each a date, or a Dutch minute such as `2026-01-15T01:30`. A TO date is included whole, and a TO minute is left out. A minute that comes twice means the first, and one that the clock skips is refused. FROM is from 2010 until now. TO may be in the future, or `onward`.
+- **`add`** is for the four thermometers, from -20 to 20, with two decimals at most.
+- **`times`** is for `flow` and `electricity`, from 0.001 to 1000, with three decimals at most. The product is rounded to hundredths, and an exact half goes up. A log in kW takes `times 1000`, though it was saved only to the nearest 10 W.
+- **`drop`** makes a reading count as never sent, as for a stuck flow meter's hours. So does a corrected value outside its sensor's range.
+
+A `drop` may overlap anything, and wins. Otherwise, two corrections of one sensor can't share a second, so to change one, `uncorrect` it first.
+
+Every figure goes by the corrected readings, at once. After a long span is corrected, reports are slower for a minute or two. What was sent is kept, so `uncorrect` undoes a correction exactly, and `status` and `conflict` go by the values that were sent.
+
+A correction can itself look like a gain. So if an `add` or a `times` has some but not all of the paired days' seconds, `compare` adds `Correction 1 covers only part of these days.` after its verdict.
 
 ## What the figures mean
 Heat is flow × (supply − return) × 4.14 kJ for each litre and degree. The COP is heat delivered per unit of electricity, and the COP "for the rooms" covers everything but hot water, so the rooms bear all defrosting and standby. Each second gets the first of these that fits:
@@ -96,14 +133,19 @@ A restart is *needless* if the compressor rested for under 15 minutes between tw
 `demand` and `compare` use *heating days*: finished days with at least an hour of room heating, at a COP of 0.5 or more, on which the mode and the outdoor temperature were each known 90% of the time. `compare` pairs days from before and after a change whose mean outdoor temperatures are at most 1 °C apart, closest first, and ignores the rest.
 
 ## What's proved, and what's tested
-Proved, from the saved readings to a period's totals (`State.summarize`, which every report calls for each of its days):
+Proved, from the saved readings and corrections to a period's totals (`State.summarize`, which every report calls for each of its days):
+- The readings that count are just the corrected ones, by the rules for `add`, `times` and `drop` above.
 - A sensor's value in a second is its latest reading, for as long as the table above says. A second is measured exactly when all five indoor sensors have one, and the meter's is believed.
 - A second in which a disbelieved 0 W stands is unknown, and adds no heat or electricity to any total.
 - Every second is counted once, as unknown or in the mode that the list above gives it.
 - Heat follows the formula above. Heat and electricity are added up over the same seconds, which are the measured ones, and go to their second's mode.
 - A second of defrosting lowers the heat, overall and for the rooms, by the heat that it took back.
-- The totals, with those for starts and temperatures, depend only on which readings are saved and on the threshold. No change leaves an hour's saved summary out of date, so it doesn't matter when, how often or in what order a reading came.
+- The totals, with those for starts and temperatures, depend only on the corrected readings and on the threshold. No change leaves an hour's saved summary out of date, so it doesn't matter when, how often or in what order a reading or a correction came, or whether one was made and removed.
 - There are never more needless restarts than starts.
+
+Proved, of what else goes by the corrected readings:
+- The hour from which a report with no dates begins has a reading that counts, and none is earlier.
+- `calibrate` counts just the seconds of the span that it's given which, with the 600 before them, are standby with a flow above 0. It adds up both differences over those seconds.
 
 Proved, of `compare`:
 - Paired days are at most 1 °C apart, each by its own mean over at least 90% of its time.
@@ -112,14 +154,15 @@ Proved, of `compare`:
 Proved, of what's saved:
 - Recording a reading adds it, unless its sensor has one for that second. No change alters or removes a saved reading, which is also checked at run time, on every save.
 - Once a datagram is recorded, every line that counts as `ok` is in the notebook with its value. A line that could be read is refused only if its sensor has another value for that second.
-- Adding a note overwrites none, and forgetting one removes no other. Recording a reading, summarizing an hour and setting the threshold leave the notes as they were.
+- Adding a note overwrites none, and forgetting one removes no other. Recording a reading, summarizing an hour, setting the threshold, and making or removing a correction leave the notes as they were.
+- A correction is refused just when it's new and overlaps another, and the lowest such number is named. A refusal or a repeat changes nothing. A new one gets the next number, from a count that never goes down. Making or removing one changes no other.
 
-The proofs take the store's tables on trust, and say nothing about a call that panics. The one about saved summaries starts from an empty notebook, and nothing checks them at run time. Summaries that an earlier release saved are thrown away and redone, and that release then refuses the data, so copy the folder first if you may go back.
+The proofs take the store's tables on trust, and say nothing about a call that panics. The one about saved summaries starts from an empty notebook, and nothing checks them at run time. An earlier release's notebook opens with no corrections. That release then refuses the data, so copy the folder first if you may go back.
 
 The rest is only tested:
-- Reading datagrams and commands, wording a datagram's reply, and which seconds make up a day or a period.
+- Reading datagrams and commands, wording a datagram's reply, and which seconds make up a day, a period or a span, and that `calibrate` stops at the present.
 - What makes a start, and which are needless.
-- The way from the days' totals to a printed page, including the COPs, the fit and the verdict.
+- The way from the days' totals to a printed page, including the COPs, the fit, the verdict and the warning about a correction. So is the wording of `calibrate` and `corrections`.
 - Which days are heating days, and that similar days do get paired and none twice.
 - That what's confirmed survives a crash, a power failure or a full disk.
 
