@@ -1,7 +1,7 @@
 # Notes
 
 ## Open questions
-None.
+- Should `compare DATE DATE` show two days whose weather differs? Its ticket sets no limit on that, but rule 4 and SPEC.md do, and milder weather alone raises the COP. So for now it refuses days whose mean outdoor temperatures are over 1 °C apart, which is `compare`'s limit. It does so even with no note between them, since a change may not have been noted.
 
 ## Rules that must always hold
 1. My efficiency counts only the seconds in which both heat and electricity were measured.
@@ -13,6 +13,7 @@ None.
 7. No second in which a disbelieved 0 W stands adds heat or electricity to any figure, whenever and in whatever order the readings came.
 8. From the moment that a correction is confirmed or removed, every figure is what a fresh notebook would give if it had been sent just the corrected readings, in whatever order readings and corrections came.
 9. A correction never alters or loses what a sensor sent, so removing it undoes it exactly.
+10. In `compare DATE DATE`, a day's column is the same whichever day I set beside it, and in whichever order I name them.
 
 ## Other rules
 - Rule 5 needs the reading to carry its own time.
@@ -22,14 +23,16 @@ None.
 - A correction's decimals are counted without trailing zeros, so `add 0.500` is `add 0.5`. `add 0` and `times 1` are corrections like any other.
 - A TO of 9999-12-31 is the same as `onward`.
 - Correcting one day doesn't make a year's report slow.
-- The warning that a correction covers only part of the paired days follows any verdict, even `Too early to tell`. It goes by each correction's own span, whether or not the sensor has readings there.
+- The warning that a correction covers only part of the paired days follows any verdict, even `Too early to tell`, and the line about two picked days' COP. It goes by each correction's own span, whether or not the sensor has readings there.
 - `calibrate` counts real hours, so it refuses `onward`, and two dates of which one has 25 hours. The 600 seconds may lie before its span, and the present second isn't past. A mean that's exactly halfway goes to the even hundredth.
 - Heat that moves during standby counts, in either direction. A backup heater can't be told from the compressor.
 - A start is a running second that follows a standby second, and is counted three minutes later. It's needless only if most of the three minutes before the pause and after it were room heating (or most of a shorter run), and no second of the pause is unknown.
 - The mean outdoor temperature includes unknown seconds, even those of a disbelieved 0 W.
 - A period is cut off at the present, and its time before the first reading is unknown.
 - A fit takes five heating days that span 3 °C, and a demand that rises by at least 1 W for each degree colder.
-- A day has one note at most, and a future day has none. A comparison leaves that day out, and stops at the notes before and after it.
+- A day has one note at most, and a future day has none. `compare` with no dates leaves that day out, and stops at the notes before and after it.
+- `compare DATE DATE` gives one error, the first of these: a fault in the command, the earlier day's fault, the later day's, and the weather. A day with a note is refused for its note, even if it isn't a heating day either.
+- Its line about the COP goes by the two COPs as they're printed, so 2.996 and 3.004 stayed the same.
 - The fit and a comparison's figures for a day are scaled up for unknown time, as if it were like the measured time. A COP and the figures of `report` and `days` never are.
 - A verdict is about the COP for the rooms. It takes five pairs, one side winning by more than twice the square root of their number, and a difference of over 3%. If the winning side was milder, the difference also has to be over 8% for each degree that it was.
 - A line that isn't a command, or is over 4,096 bytes, closes the owner's connection.
