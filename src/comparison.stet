@@ -21,6 +21,8 @@ const max_gain_per_degree = 0.08
 
 pub data Pair { before: HeatingDay, after: HeatingDay }
 
+fn outdoor_gap(one: HeatingDay, other: HeatingDay) -> Int { (one.outdoor - other.outdoor).abs() }
+
 // Pairs days from the two settings on either side of `change`. The day of a change has
 // some of each setting, so it's left out.
 pub fn pairs_around(days: [HeatingDay], changes: [Date], change: Date) -> List<Pair> {
@@ -63,11 +65,11 @@ fn pair_up(before: [HeatingDay], after: [HeatingDay]) -> List<Pair> {
     invariant every found in candidates { is_candidate(before, after, found.0, found.1) }
 
     for j, later in after {
-      if (earlier.outdoor - later.outdoor).abs() <= max_gap { candidates.push((i, j)) }
+      if outdoor_gap(earlier, later) <= max_gap { candidates.push((i, j)) }
     }
   }
 
-  candidates.sort_by(((i, j)) => (before[i].outdoor - after[j].outdoor).abs())
+  candidates.sort_by(((i, j)) => outdoor_gap(before[i], after[j]))
 
   var pairs = List<Pair>(), used_before = Set<Int>(), used_after = Set<Int>()
   for (i, j) in candidates {
@@ -78,6 +80,23 @@ fn pair_up(before: [HeatingDay], after: [HeatingDay]) -> List<Pair> {
   }
 
   pairs
+}
+
+// `gap` is in hundredths of a degree.
+pub type NoPair = settings_changed(Date) | not_a_heating_day(Date) | different_weather(gap: Int)
+
+// Pairs the two days that the owner picked, whatever changes lie between them.
+pub fn pick_pair(days: [HeatingDay], changes: [Date], one: Date, other: Date) -> Pair {
+  before = pick_day(days, changes, min(one, other))
+  after = pick_day(days, changes, max(one, other))
+  gap = outdoor_gap(before, after)
+  if gap > max_gap { fail NoPair.different_weather(gap) }
+  Pair { before, after }
+}
+
+fn pick_day(days: [HeatingDay], changes: [Date], date: Date) -> HeatingDay {
+  if changes.has(date) { fail NoPair.settings_changed(date) }
+  days.first_where(day => day.date == date) else fail NoPair.not_a_heating_day(date)
 }
 
 // A correction that covers only part of the paired days can itself look like a gain or a loss.

@@ -272,3 +272,45 @@ test "a correction is partial if it has some of the paired days' seconds, but no
 }
 
 expect not is_partial(midnight(5), none, :drop)
+
+// ## Two days that the owner picks
+
+test "picked days are paired with the earlier first, whatever changes lie between them" {
+  days = [day(5, 0, 800), day(3, 0, 900), day(0, 0, 1000)]
+  changes = [date(1), date(2), date(4)]
+  (one, other) = each((0, 5), (5, 0))
+  expect pick_pair(days, changes[..each(0..=3)], date(one), date(other))
+    == Pair { before: days[2], after: days[0] }
+}
+
+fn pick_by_weather(before: Int, after: Int) -> Pair {
+  pick_pair([day(0, before), day(2, after)], [], date(0), date(2))
+}
+
+test "picked days are paired only if they're a degree apart at most" {
+  expect pick_by_weather(-50, each(50, -150)).after.date == date(2)
+  expect pick_by_weather(-50, each(51, -151)) fails :different_weather(101)
+}
+
+// Days 0, 2 and 5 are heating days, each with its own weather. Days 2 and 3 have a note.
+fn pick(one: Int, other: Int) -> Pair {
+  pick_pair([day(0, 0), day(2, 500), day(5, 1000)], [date(3), date(2)], date(one), date(other))
+}
+
+test "the earlier day's fault comes first, then the later day's, and then the weather" {
+  (earlier, later, fault) = each(
+    (0, 1, NoPair.not_a_heating_day(date(1))),
+    (0, 2, :settings_changed(date(2))),
+    (0, 3, :settings_changed(date(3))),
+    (1, 2, :not_a_heating_day(date(1))),
+    (1, 4, :not_a_heating_day(date(1))),
+    (2, 3, :settings_changed(date(2))),
+    (3, 4, :settings_changed(date(3))),
+    (4, 5, :not_a_heating_day(date(4))),
+    (0, 5, :different_weather(1000)),
+  )
+  (one, other) = each((earlier, later), (later, earlier))
+  var found: NoPair? = none
+  _ = pick(one, other) catch reason { found = reason }
+  expect found == fault
+}
