@@ -7,7 +7,7 @@ import ./heating_days { HeatingDay }
 import ./summary { Summary }
 
 // In hundredths of a degree.
-const max_gap = 100
+pub const max_gap = 100
 
 // The sign test in `verdict` can't be passed with fewer.
 pub const min_pairs = 5

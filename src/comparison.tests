@@ -314,3 +314,76 @@ test "the earlier day's fault comes first, then the later day's, and then the we
   _ = pick(one, other) catch reason { found = reason }
   expect found == fault
 }
+
+fn planned_day(number: Int, plan: [(house.Activity, Int)]) -> HeatingDay {
+  HeatingDay { date: date(number), outdoor: 500, summary: house.summarize(plan) }
+}
+
+test "picked days' figures and COPs are for the rooms, as in any comparison" {
+  before = planned_day(0, [(:heating, 72), (:defrosting, 12)])
+  after = planned_day(2, [
+    (:heating, 60),
+    (:resting, 6),
+    (:heating, 60),
+    (:resting, 54),
+    (:hot_water, 30),
+  ])
+  expect pages.two_days(Pair { before, after }) == """
+    day                      2024-10-04  2024-10-06
+    outdoors °C                     5.0         5.0
+    radiators °C                   45.0        45.0
+    heat kWh a day                 3.45        6.90
+    electricity kWh a day          1.30        2.01
+    needless restarts a day         0.0         1.0
+    COP for the rooms              2.65        3.43
+    The COP rose by 0.78.
+    """
+}
+
+// Returns the two COPs in the table, and the line after it.
+fn cops_and_change(before: HeatingDay, after: HeatingDay) -> Text {
+  page = pages.two_days(Pair { before, after })
+  ending = page.cut_text("COP for the rooms").1 else panic("the table has that row")
+  ending.words().list().join(" ")
+}
+
+test "the line after the table goes by the COPs as they're printed" {
+  (before, after, ending) = each(
+    (1151, 1149, "3.00 3.00 The COP stayed the same."),  // 2.9974 and 3.0026
+    (1149, 1148, "3.00 3.01 The COP rose by 0.01."),     // 3.0026 and 3.0052
+    (1148, 1152, "3.01 2.99 The COP fell by 0.02."),     // 3.0052 and 2.9948
+    (1200, 1199, "2.88 2.88 The COP stayed the same."),  // exactly 2.875, and 2.8774
+    (1725, 1150, "2.00 3.00 The COP rose by 1.00."),
+  )
+  expect cops_and_change(day(0, 0, before), day(2, 0, after)) == ending
+}
+
+test "that line is right for a negative COP too" {
+  before = planned_day(0, [(:heating, 1), (:defrosting, 8)])
+  after = planned_day(2, [(:heating, 1), (:defrosting, 4)])
+  expect cops_and_change(before, after) == "-4.83 -3.45 The COP rose by 1.38."
+}
+
+// Returns the cells under the date of `shown`.
+fn column(shown: HeatingDay, beside: HeatingDay) -> List<Text> {
+  page = pages.two_days(pick_pair([shown, beside], [], shown.date, beside.date))
+  from_right = if shown.date < beside.date { 1 } else { 0 }
+  page.lines()[..7].map(line => "{line.words().list().reversed()[from_right]}")
+}
+
+type Minutes = Int where 0 <= it <= 10
+type Plan = [(house.Activity, Minutes); 3]
+
+fn varied_day(number: Int, plan: Plan, unknown: Minutes) -> HeatingDay {
+  var whole: List<(house.Activity, Int)> = [(:heating, 5)]
+  for (activity, minutes) in plan { whole.push((activity, minutes)) }
+  var made = planned_day(number, whole)
+  made.summary.tally.add_unknown_seconds(60 * unknown)
+  made
+}
+
+test "a day's column is the same on either side, and beside any day" (plans: [(Plan, Minutes); 3]) {
+  days = List.filled_by(3, number => varied_day(number, plans[number].0, plans[number].1))
+  expect column(days[1], days[0])[0] == "{date(1)}"
+  expect column(days[1], days[0]) == column(days[1], days[2])
+}

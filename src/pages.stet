@@ -2,7 +2,7 @@
 import unicode
 import ./calendar
 import ./calibration { Differences }
-import ./comparison { Comparison }
+import ./comparison { Comparison, NoPair, Pair }
 import ./corrections { Correction, Degrees }
 import ./demand
 import ./heating_days { HeatingDay }
@@ -162,8 +162,59 @@ pub fn before_and_after(compared: Comparison) -> Text {
     return "No heating days before and after it had similar weather."
   }
 
+  heading: List<Text> = ["{days.with_noun("pair", "pairs")} of similar days", "before", "after"]
+  score = "The COP rose in {compared.gains} pairs, and fell in {compared.losses}."
+  verdict: Text = match compared.verdict() {
+    :too_few_pairs => "Too early to tell: it takes {comparison.min_pairs} pairs."
+    :better => "It helped. {score}"
+    :worse => "It made things worse. {score}"
+    :unclear => "No clear difference. {score}"
+  }
+
+  "{side_by_side(heading, compared)}\n{verdict}"
+}
+
+pub fn two_days(pair: Pair) -> Text {
+  heading: List<Text> = ["day", "{pair.before.date}", "{pair.after.date}"]
+  gain = printed_cop(pair.after) - printed_cop(pair.before)
+  change: Text = if gain > 0 {
+    "rose by {gain}"
+  } else if gain < 0 {
+    "fell by {gain.abs()}"
+  } else {
+    "stayed the same"
+  }
+
+  "{side_by_side(heading, Comparison([pair]))}\nThe COP {change}."
+}
+
+type Cop = Decimal(2)
+
+fn printed_cop(day: HeatingDay) -> Cop {
+  Cop.read(cop(day.summary.tally.rooms())) else panic("the compressor runs on a heating day")
+}
+
+pub fn why_no_pair(reason: NoPair) -> Text {
+  match reason {
+    :settings_changed(date) => "the settings changed on {date}"
+    :not_a_heating_day(date) => "{date} isn't a heating day"
+    :different_weather(gap) => {
+      limit = Degrees.units(comparison.max_gap)
+      "those days were {Degrees.units(gap)} °C apart outdoors, and the limit is {limit} °C"
+    }
+  }
+}
+
+// Each line begins with a line break, since they follow a verdict.
+pub fn warnings(partial_corrections: [Int]) -> Text {
+  partial_corrections
+    .map(number => "\nCorrection {number} covers only part of these days.")
+    .join("")
+}
+
+fn side_by_side(take heading: List<Text>, compared: Comparison) -> Text {
   rows: List<List<Text>> = [
-    ["{days.with_noun("pair", "pairs")} of similar days", "before", "after"],
+    heading,
     sides(compared, "outdoors °C", side => degrees(side.outdoor)),
     sides(compared, "radiators °C", side => degrees(side.radiators)),
     sides(compared, "heat kWh a day", side => kwh(compared.per_day(side, side.tally.rooms().heat))),
@@ -180,22 +231,7 @@ pub fn before_and_after(compared: Comparison) -> Text {
     sides(compared, "COP for the rooms", side => cop(side.tally.rooms())),
   ]
 
-  score = "The COP rose in {compared.gains} pairs, and fell in {compared.losses}."
-  verdict: Text = match compared.verdict() {
-    :too_few_pairs => "Too early to tell: it takes {comparison.min_pairs} pairs."
-    :better => "It helped. {score}"
-    :worse => "It made things worse. {score}"
-    :unclear => "No clear difference. {score}"
-  }
-
-  "{figures(rows)}\n{verdict}"
-}
-
-// Each line begins with a line break, since they follow a verdict.
-pub fn warnings(partial_corrections: [Int]) -> Text {
-  partial_corrections
-    .map(number => "\nCorrection {number} covers only part of these days.")
-    .join("")
+  figures(rows)
 }
 
 fn sides(compared: Comparison, label: Str, cell: fn(Summary) -> Text) -> List<Text> {
