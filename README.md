@@ -74,6 +74,7 @@ Connect to `--port` from the same machine, which needs no sign-in. A command is 
     forget DATE         remove that day's note
     notes               list the notes
     compare             before and after each noted change, in similar weather
+    compare DATE DATE   two days that you pick, in similar weather
     threshold WATTS     set the electricity use from which the compressor counts as running
     correct SENSOR FROM TO add DEGREES
                         mend a thermometer's readings

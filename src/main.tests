@@ -893,3 +893,162 @@ test "help lists the commands for correcting a sensor" {
     }
   })
 }
+
+// ## Two days that the owner picks
+
+// Sends 2026-01-01 to 2026-01-07, in which the radiators were turned down twice.
+fn send_two_steps() {
+  for day in 1..=7 {
+    midnight = last_year - 3600 + (day - 15) * 86_400
+    (supply, watts) = match day {
+      1 | 2 => (50, 1656)
+      3 | 4 => (45, 1500)
+      else => (40, 1380)
+    }
+
+    for from in midnight..midnight + 86_400 by 6 * 3600 {
+      var lines = List<Text>()
+      for at in from..from + 6 * 3600 by 60 {
+        lines.push("flow 12 {at}\nsupply_pipe {supply} {at}\nreturn_pipe {supply - 5} {at}")
+        lines.push("radiator_pipe {supply} {at}\nelectricity {watts} {at}\noutdoor 5 {at}")
+      }
+
+      expect send(lines.join("\n")) == "ok 2160"
+    }
+  }
+
+  expect ask("note 2026-01-03 down to 45") == "ok"
+  expect ask("note 2026-01-05 down to 40") == "ok"
+}
+
+const across_both: Str = "compare 2026-01-02 2026-01-06"
+
+const both_steps: Str = """
+  day                      2026-01-02  2026-01-06
+  outdoors °C                     5.0         5.0
+  radiators °C                   50.0        40.0
+  heat kWh a day                99.36       99.36
+  electricity kWh a day         39.74       33.12
+  needless restarts a day         0.0         0.0
+  COP for the rooms              2.50        3.00
+  The COP rose by 0.50.
+  """
+
+test "two picked days are compared in either order, with or without notes between them" {
+  set_time_limit(120s)
+  with_server(() => {
+    send_two_steps()
+    commands = [across_both, "compare 2026-01-06 2026-01-02"]
+    for command in commands { expect ask(command) == both_steps }
+    for date in ["2026-01-03", "2026-01-05"] { expect ask("forget {date}") == "ok" }
+    for command in commands { expect ask(command) == both_steps }
+  })
+}
+
+test "picked days go by the corrections, and warn of one that covers only part of them" {
+  set_time_limit(120s)
+  with_server(() => {
+    send_two_steps()
+    as_sent = ask("compare 2026-01-06 2026-01-07")
+    expect line_of(as_sent, "COP for the rooms") == "3.00 3.00"
+    expect as_sent.lines()[7..] == ["The COP stayed the same."]
+
+    expect ask("correct electricity 2026-01-07 onward times 1.1") == "ok 1"
+    as_corrected = ask("compare 2026-01-06 2026-01-07")
+    expect line_of(as_corrected, "electricity kWh a day") == "33.12 36.43"
+    expect line_of(as_corrected, "COP for the rooms") == "3.00 2.73"
+    expect as_corrected.lines()[7..]
+      == ["The COP fell by 0.27.", "Correction 1 covers only part of these days."]
+    expect ask(across_both) == both_steps
+
+    // One of these lies between the two days, and the other has all of both.
+    expect ask("correct flow 2026-01-03 2026-01-05 times 2") == "ok 2"
+    expect ask("correct outdoor 2026-01-02 2026-01-06 add 0") == "ok 3"
+    expect ask(across_both) == both_steps
+  })
+}
+
+test "a picked day is scaled up for unknown time, as long as it's a heating day" {
+  set_time_limit(120s)
+  with_server(() => {
+    send_two_steps()
+    expect ask("correct flow 2026-01-06T00:00 2026-01-06T02:00 drop") == "ok 1"
+    expect ask(across_both) == both_steps
+    expect ask("correct flow 2026-01-06T02:00 2026-01-06T03:00 drop") == "ok 2"
+    expect ask(across_both) == "error: 2026-01-06 isn't a heating day"
+  })
+}
+
+test "days that can't be compared get an error that says why, and the connection stays open" {
+  set_time_limit(120s)
+  refused: List<(Str, Str)> = [
+    ("2026-01-05 2026-01-03", "the settings changed on 2026-01-03"),
+    ("2026-01-02 2026-01-08", "2026-01-08 isn't a heating day"),
+    ("2026-01-03 2025-12-31", "2025-12-31 isn't a heating day"),
+    ("2026-01-02 2026-01-02", "pick two different days"),
+    ("2026-01-02", "those aren't this command's arguments, so try help"),
+    ("2026-01-02 2026-01-04 2026-01-06", "those aren't this command's arguments, so try help"),
+    ("2026-01-02 2026-02-30", "write a date as 2027-01-31, today or yesterday"),
+    ("2026-01-02 2027-01-16", "that day hasn't come yet"),
+  ]
+
+  with_server(() => {
+    send_two_steps()
+    for (dates, reason) in refused {
+      reply = write_bytes("owner", "compare {dates}\n", 10s)
+      expect reply.bytes() == "error: {reason}\n\n" and not reply.is_closed()
+    }
+
+    expect ask(across_both) == both_steps
+  })
+}
+
+test "with no dates, each step is still compared alone" {
+  set_time_limit(120s)
+  with_server(() => {
+    send_two_steps()
+    reply = ask("compare")
+    sections = reply.split_text("\n== ").list()
+    expect sections.map(section => line_of(section, "COP for the rooms"))
+      == ["2.50 2.76", "2.76 3.00"]
+    for section in sections {
+      expect section.contains("\n1 pair of similar days ")
+      expect section.ends_with("\nToo early to tell: it takes 5 pairs.")
+    }
+  })
+}
+
+test "picked days aren't compared across different weather, going by the corrected readings" {
+  set_time_limit(120s)
+  command: Str = "compare 2027-01-08 2027-01-10"
+  with_server(() => {
+    send_day(8, 5, winter_day(3))
+    send_day(10, 7, winter_day(3))
+    expect ask(command) == "error: those days were 2.00 °C apart outdoors, and the limit is 1.00 °C"
+
+    expect ask("note 2027-01-09 lower") == "ok"
+    expect ask("correct outdoor 2027-01-10 onward add -0.99") == "ok 1"
+    expect ask(command) == "error: those days were 1.01 °C apart outdoors, and the limit is 1.00 °C"
+    expect ask("correct outdoor 2027-01-08 2027-01-08 add 0.01") == "ok 2"
+    expect line_of(ask(command), "outdoors °C") == "5.0 6.0"
+  })
+}
+
+test "today can't be picked until it's over" {
+  set_time_limit(120s)
+  with_server(() => {
+    move_clock(11h)
+    for day in [14, 15] { send_day(day, 5, [(:heating, 23 * 60)]) }
+    expect ask("compare today yesterday") == "error: 2027-01-15 isn't a heating day"
+    expect ask("note today lower") == "ok"
+    expect ask("compare today yesterday") == "error: the settings changed on 2027-01-15"
+    expect ask("forget today") == "ok"
+
+    move_clock(1h)
+    expect ask("compare yesterday 2027-01-14").ends_with("\nThe COP stayed the same.")
+  })
+}
+
+test "help shows how to compare two days" {
+  with_server(() => { expect ask("help").contains("\ncompare DATE DATE ") })
+}

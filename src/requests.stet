@@ -14,6 +14,7 @@ pub type Request =
   | days(Period?)
   | demand(Period?)
   | compare
+  | compare_days(Date, Date)
   | threshold(Threshold)
   | note(date: Date, text: Text)
   | forget(date: Date)
@@ -28,6 +29,7 @@ pub table BadRequest | message: Str {
   arguments          | "those aren't this command's arguments, so try help"
   not_a_date         | "write a date as 2027-01-31, today or yesterday"
   backwards          | "the last day is before the first"
+  same_day           | "pick two different days"
   not_watts          | "the threshold is a whole number of watts, from 1 to 30000"
   too_early          | "the notebook starts in 2010"
   in_the_future      | "that day hasn't come yet"
@@ -52,6 +54,7 @@ pub const help: Str = """
   forget DATE         remove that day's note
   notes               list the notes
   compare             before and after each noted change, in similar weather
+  compare DATE DATE   two days that you pick, in similar weather
   threshold WATTS     set the electricity use from which the compressor counts as running
   correct SENSOR FROM TO add DEGREES
                       mend a thermometer's readings
@@ -77,6 +80,7 @@ pub fn parse(line: [u8], now: Int) -> Request fails BadRequest {
     ["days", ..] => :days(parse_period(words[1..], today))
     ["demand", ..] => :demand(parse_period(words[1..], today))
     ["compare"] => :compare
+    ["compare", one, other] => parse_compare(one, other, today)
     ["threshold", watts] => :threshold(parse_threshold(watts) else fail :not_watts)
     ["note", date, _, ..] => :note(parse_past_date(date, today), words[2..].join(" "))
     ["forget", date] => :forget(parse_date(date, today))
@@ -101,6 +105,13 @@ fn parse_period(words: [Str], today: Date) -> Period? fails BadRequest {
   last = if words.get(1) is some(word) { parse_date(word, today) } else { first }
   if last < first { fail :backwards }
   Period { first, last }
+}
+
+fn parse_compare(first: Str, second: Str, today: Date) -> Request fails BadRequest {
+  one = parse_past_date(first, today)
+  other = parse_past_date(second, today)
+  if one == other { fail :same_day }
+  :compare_days(one, other)
 }
 
 fn parse_date(word: Str, today: Date) -> Date fails BadRequest {

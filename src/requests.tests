@@ -24,6 +24,13 @@ expect parse("days 2027-01-09", now) fails :in_the_future
 expect parse("report today today today", now) fails :arguments
 expect parse("threshold 150", now) == :threshold(150)
 expect parse("threshold 0", now) fails :not_watts
+expect parse("compare", now) == :compare
+expect parse("compare today yesterday", now) == :compare_days(friday, friday.with_day(7))
+expect parse("compare yesterday {each("yesterday", "2027-01-07")}", now) fails :same_day
+expect parse("compare {each("today", "2027-01-01 yesterday today")}", now) fails :arguments
+expect parse("compare {each("today 2027-01-09", "9999-12-31 today")}", now) fails :in_the_future
+expect parse("compare {each("today 2026-02-30", "2027-01-01T00:00 today")}", now) fails :not_a_date
+expect parse("compare 2009-12-31 today", now) fails :too_early
 
 // ## Corrections
 

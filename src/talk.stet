@@ -5,7 +5,7 @@ import time { Date }
 import server/listener
 import server/rules
 import server/store
-import ./calendar
+import ./calendar { Period }
 import ./comparison { Comparison }
 import ./corrections { Correction }
 import ./history
@@ -59,6 +59,7 @@ fn respond(request: Request, now: Int) -> Text {
     :days(period) => pages.diary(history.days(saved, period, now))
     :demand(period) => pages.heat_demand(history.usable_days(saved, period, now))
     :compare => compare(saved, now)
+    :compare_days(one, other) => compare_days(saved, one, other, now)
     :threshold(watts) => set_threshold(watts)
     :note(date, text) => add_note(date, text)
     :forget(date) => forget_note(date)
@@ -95,6 +96,17 @@ fn compare(saved: Frozen<State>, now: Int) -> Text {
   })
 
   sections.join("\n")
+}
+
+fn compare_days(saved: Frozen<State>, one: Date, other: Date, now: Int) -> Text {
+  days = history.usable_days(saved, Period { first: one, last: one }, now)
+    + history.usable_days(saved, Period { first: other, last: other }, now)
+  pair = comparison.pick_pair(days, saved.notes.all().keys(), one, other) catch reason {
+    return "error: {pages.why_no_pair(reason)}"
+  }
+
+  partial = comparison.partial_corrections([pair], saved.corrections.all().to_list())
+  "{pages.two_days(pair)}{pages.warnings(partial)}"
 }
 
 fn set_threshold(watts: Threshold) -> Text {
