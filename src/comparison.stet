@@ -87,11 +87,38 @@ pub type NoPair = settings_changed(Date) | not_a_heating_day(Date) | different_w
 
 // Pairs the two days that the owner picked, whatever changes lie between them.
 pub fn pick_pair(days: [HeatingDay], changes: [Date], one: Date, other: Date) -> Pair {
+  // They're the days that were named, with the earlier first, and each has its own figures.
+  claim if succeeds {
+    days.has(result.before)
+      and days.has(result.after)
+      and (result.before.date, result.after.date)
+        == if one < other { (one, other) } else { (other, one) }
+  }
+
+  // Neither different weather nor a day with some of each setting can pass for a gain.
+  claim if succeeds { -100 <= result.before.outdoor - result.after.outdoor <= 100 }
+  claim if succeeds { not changes.has(one) and not changes.has(other) }
+
+  // Nothing else is refused.
+  claim if are_comparable(days, changes, one, other) { succeeds }
+
   before = pick_day(days, changes, min(one, other))
   after = pick_day(days, changes, max(one, other))
   gap = outdoor_gap(before, after)
   if gap > max_gap { fail NoPair.different_weather(gap) }
   Pair { before, after }
+}
+
+spec fn are_comparable(days: [HeatingDay], changes: [Date], one: Date, other: Date) -> Bool {
+  not changes.has(one)
+    and not changes.has(other)
+    and any day in days { day.date == one }
+    and any day in days { day.date == other }
+    and every a in days {
+      every b in days {
+        if a.date == one and b.date == other { -100 <= a.outdoor - b.outdoor <= 100 }
+      }
+    }
 }
 
 fn pick_day(days: [HeatingDay], changes: [Date], date: Date) -> HeatingDay {

@@ -99,6 +99,17 @@ fn compare(saved: Frozen<State>, now: Int) -> Text {
 }
 
 fn compare_days(saved: Frozen<State>, one: Date, other: Date, now: Int) -> Text {
+  // A table has the two days that were named, in similar weather, and neither has a note.
+  claim before pages.two_days(shown) {
+    shown.before.date == min(one, other)
+      and shown.after.date == max(one, other)
+      and -100 <= shown.before.outdoor - shown.after.outdoor <= 100
+      and shown.before.summary.outdoor.mean() == shown.before.outdoor
+      and shown.after.summary.outdoor.mean() == shown.after.outdoor
+      and saved.notes.row(one) is none
+      and saved.notes.row(other) is none
+  }
+
   days = history.usable_days(saved, Period { first: one, last: one }, now)
     + history.usable_days(saved, Period { first: other, last: other }, now)
   pair = comparison.pick_pair(days, saved.notes.all().keys(), one, other) catch reason {
