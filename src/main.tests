@@ -1049,6 +1049,22 @@ test "today can't be picked until it's over" {
   })
 }
 
+test "a correction that arrives during a comparison changes both picked days, or neither" {
+  set_time_limit(120s)
+  command: Str = "compare 2027-01-08 2027-01-09"
+  with_server(() => {
+    for day in [8, 9] { send_day(day, 5, [(:heating, 24 * 60)]) }
+    as_sent = ask(command)
+    commands = [command, "correct flow 2027-01-08T23:00 2027-01-09T01:00 times 2"]
+    replies = simulate(only: [], () => tasks.map_index(2, i => ask(commands[i], "{i}")))
+
+    as_corrected = ask(command)
+    expect line_of(as_sent, "COP for the rooms") == "3.45 3.45"
+    expect line_of(as_corrected, "COP for the rooms") == "3.59 3.59"
+    expect replies[0] == as_sent or replies[0] == as_corrected
+  })
+}
+
 test "help shows how to compare two days" {
   with_server(() => { expect ask("help").contains("\ncompare DATE DATE ") })
 }

@@ -88,6 +88,23 @@ with server() as process:
     check_near("the weather", *numbers(comparison, "outdoors °C"), 0.3)
     assert "It helped." in comparison
 
+    # Of the days after the change, just those with similar weather can be set beside one before it.
+    rows = [line.split() for line in ask(PORT, "days").splitlines()[1:]]
+    weather = {date: float(outdoor) for date, unknown, outdoor, *_ in rows[:-1] if unknown == "0.0"}
+    picked = min(weather)
+    gains = 0
+    for date in [date for date in weather if date > str(house.change_date)]:
+        reply = ask(PORT, f"compare {date} {picked}")
+        gap = round(abs(weather[date] - weather[picked]), 1)  # `days` rounds each to a tenth.
+        if reply.startswith("error: those days were"):
+            assert gap >= 1.0, reply
+        else:
+            assert gap <= 1.0, reply
+            assert numbers(reply, "outdoors °C") == [weather[picked], weather[date]]
+            assert reply.splitlines()[-1].startswith("The COP rose by"), reply
+            gains += 1
+    assert gains > 0
+
     # A warmer return since the change hides its gain, until that's undone.
     assert page(f"correct return_pipe {house.change_date} onward add 1") == "ok 1"
     spoiled = page("compare")
@@ -108,6 +125,19 @@ with server() as process:
         "return_pipe minus supply_pipe: 0.25 °C",
         "radiator_pipe minus supply_pipe: -0.25 °C",
     ]
+
+    # Corrected into heating days, they're also the most that compare can be given as two dates.
+    model.send(PORT, TOKEN, (f"outdoor 5 {at}" for at in seconds), per_datagram=2200)
+    assert page("correct electricity 2024-01-15 2024-01-16 times 25") == "ok 3"
+    assert page("correct supply_pipe 2024-01-15 2024-01-16 add 5.5") == "ok 4"
+    assert page("correct radiator_pipe 2024-01-15 2024-01-16 add 5.5") == "ok 5"
+    densest = page("compare 2024-01-15 2024-01-16")
+    assert numbers(densest, "COP for the rooms") == [4.14, 4.55]
+    assert densest.splitlines()[7:] == [
+        "The COP rose by 0.41.",
+        "Correction 2 covers only part of these days.",
+    ]
+    assert page("compare today 2010-01-01") == "error: 2010-01-01 isn't a heating day"
 
     process.terminate()
     assert process.wait(20) == 0
