@@ -86,6 +86,24 @@ Connect to `--port` from the same machine, which needs no sign-in. A command is 
     uncorrect NUMBER    remove a correction
     calibrate FROM TO   how far the pipes disagree while the water circulates in standby
 
+## Comparing two days
+For a first look at a change, or at several together, pick a day of each setting:
+
+    demo/ask.py 7301 compare 2026-01-02 2026-01-06
+
+    day                      2026-01-02  2026-01-06
+    outdoors °C                     5.0         5.0
+    radiators °C                   50.0        40.0
+    heat kWh a day                99.36       99.36
+    electricity kWh a day         39.74       33.12
+    needless restarts a day         0.0         0.0
+    COP for the rooms              2.50        3.00
+    The COP rose by 0.50.
+
+The dates may come in either order, with any notes between them. One pair gets no verdict. You get an `error:` that says why, unless:
+- Both are [heating days](#what-the-figures-mean), and neither has a note.
+- Their mean outdoor temperatures are at most 1 °C apart, since milder weather alone raises the COP. `days` lists each day's.
+
 ## Correcting a sensor
 To find a thermometer's offset, let the water circulate with the compressor off for half an hour. The pipes should then agree. Ask how far they didn't:
 
@@ -112,7 +130,7 @@ A `drop` may overlap anything, and wins. Otherwise, two corrections of one senso
 
 Every figure goes by the corrected readings, at once. After a long span is corrected, reports are slower for a minute or two. What was sent is kept, so `uncorrect` undoes a correction exactly, and `status` and `conflict` go by the values that were sent.
 
-A correction can itself look like a gain. So if an `add` or a `times` has some but not all of the paired days' seconds, `compare` adds `Correction 1 covers only part of these days.` after its verdict.
+A correction can itself look like a gain. So if an `add` or a `times` has some but not all of the paired days' seconds, `compare` adds `Correction 1 covers only part of these days.` at the end, with or without dates.
 
 ## What the figures mean
 Heat is flow × (supply − return) × 4.14 kJ for each litre and degree. The COP is heat delivered per unit of electricity, and the COP "for the rooms" covers everything but hot water, so the rooms bear all defrosting and standby. Each second gets the first of these that fits:
@@ -131,7 +149,7 @@ Such a reading is still confirmed and kept, and `status` shows it. The rule has 
 
 A restart is *needless* if the compressor rested for under 15 minutes between two spells of room heating.
 
-`demand` and `compare` use *heating days*: finished days with at least an hour of room heating, at a COP of 0.5 or more, on which the mode and the outdoor temperature were each known 90% of the time. `compare` pairs days from before and after a change whose mean outdoor temperatures are at most 1 °C apart, closest first, and ignores the rest.
+`demand` and `compare` use *heating days*: finished days with at least an hour of room heating, at a COP of 0.5 or more, on which the mode and the outdoor temperature were each known 90% of the time. With no dates, `compare` pairs days from before and after a change whose mean outdoor temperatures are at most 1 °C apart, closest first, and ignores the rest.
 
 ## What's proved, and what's tested
 Proved, from the saved readings and corrections to a period's totals (`State.summarize`, which every report calls for each of its days):
@@ -148,9 +166,13 @@ Proved, of what else goes by the corrected readings:
 - The hour from which a report with no dates begins has a reading that counts, and none is earlier.
 - `calibrate` counts just the seconds of the span that it's given which, with the 600 before them, are standby with a flow above 0. It adds up both differences over those seconds.
 
-Proved, of `compare`:
+Proved, of `compare` with no dates:
 - Paired days are at most 1 °C apart, each by its own mean over at least 90% of its time.
 - They lie on either side of the change, with no other noted change on or between them.
+
+Proved, of `compare DATE DATE`:
+- A table is made only of the two days that you named, with the earlier first. Their mean outdoor temperatures are at most 1 °C apart, and neither has a note.
+- Two such days aren't refused, once they've been found to be heating days. Finding that is only tested.
 
 Proved, of what's saved:
 - Recording a reading adds it, unless its sensor has one for that second. No change alters or removes a saved reading, which is also checked at run time, on every save.
@@ -164,6 +186,7 @@ The rest is only tested:
 - Reading datagrams and commands, wording a datagram's reply, and which seconds make up a day, a period or a span, and that `calibrate` stops at the present.
 - What makes a start, and which are needless.
 - The way from the days' totals to a printed page, including the COPs, the fit, the verdict and the warning about a correction. So is the wording of `calibrate` and `corrections`.
+- That a picked day's column is the same beside any day, and the line about how the COP moved.
 - Which days are heating days, and that similar days do get paired and none twice.
 - That what's confirmed survives a crash, a power failure or a full disk.
 
