@@ -172,7 +172,7 @@ Proved, of `compare` with no dates:
 
 Proved, of `compare DATE DATE`:
 - A table is made only of the two days that you named, with the earlier first. Their mean outdoor temperatures are at most 1 °C apart, and neither has a note.
-- Two such days aren't refused, once they've been found to be heating days. Finding that is only tested.
+- The check for this refuses no two heating days but for a note or the weather. Finding the heating days and notes that it's given is only tested.
 
 Proved, of what's saved:
 - Recording a reading adds it, unless its sensor has one for that second. No change alters or removes a saved reading, which is also checked at run time, on every save.
