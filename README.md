@@ -132,6 +132,8 @@ Every figure goes by the corrected readings, at once. After a long span is corre
 
 A correction can itself look like a gain. So if an `add` or a `times` has some but not all of the paired days' seconds, `compare` adds `Correction 1 covers only part of these days.` at the end, with or without dates.
 
+A notebook from a release without `correct` opens with no corrections. Once you've made one, that release refuses the data, so copy the folder first if you may go back.
+
 ## What the figures mean
 Heat is flow × (supply − return) × 4.14 kJ for each litre and degree. The COP is heat delivered per unit of electricity, and the COP "for the rooms" covers everything but hot water, so the rooms bear all defrosting and standby. Each second gets the first of these that fits:
 
@@ -152,19 +154,20 @@ A restart is *needless* if the compressor rested for under 15 minutes between tw
 `demand` and `compare` use *heating days*: finished days with at least an hour of room heating, at a COP of 0.5 or more, on which the mode and the outdoor temperature were each known 90% of the time. With no dates, `compare` pairs days from before and after a change whose mean outdoor temperatures are at most 1 °C apart, closest first, and ignores the rest.
 
 ## What's proved, and what's tested
-Proved, from the saved readings and corrections to a period's totals (`State.summarize`, which every report calls for each of its days):
+Proved, from the saved readings and corrections to each day's totals (`State.summarize`):
 - The readings that count are just the corrected ones, by the rules for `add`, `times` and `drop` above.
 - A sensor's value in a second is its latest reading, for as long as the table above says. A second is measured exactly when all five indoor sensors have one, and the meter's is believed.
 - A second in which a disbelieved 0 W stands is unknown, and adds no heat or electricity to any total.
 - Every second is counted once, as unknown or in the mode that the list above gives it.
 - Heat follows the formula above. Heat and electricity are added up over the same seconds, which are the measured ones, and go to their second's mode.
 - A second of defrosting lowers the heat, overall and for the rooms, by the heat that it took back.
-- The totals, with those for starts and temperatures, depend only on the corrected readings and on the threshold. No change leaves an hour's saved summary out of date, so it doesn't matter when, how often or in what order a reading or a correction came, or whether one was made and removed.
+- The totals, with those for starts and temperatures, depend only on the corrected readings and on the threshold. So it doesn't matter when or in what order readings and corrections were saved, or whether a correction was made and removed. Of two that conflict, though, only the first is saved.
+- The summary that's saved for each hour, to make reports fast, is never out of date.
 - There are never more needless restarts than starts.
 
 Proved, of what else goes by the corrected readings:
-- The hour from which a report with no dates begins has a reading that counts, and none is earlier.
-- `calibrate` counts just the seconds of the span that it's given which, with the 600 before them, are standby with a flow above 0. It adds up both differences over those seconds.
+- The search for where a report with no dates begins finds the hour of the first reading that counts.
+- `calibrate` counts a second of its span exactly when that second and the 600 before it are all standby with a flow above 0. It adds up both differences over those seconds.
 
 Proved, of `compare` with no dates:
 - Paired days are at most 1 °C apart, each by its own mean over at least 90% of its time.
@@ -172,20 +175,22 @@ Proved, of `compare` with no dates:
 
 Proved, of `compare DATE DATE`:
 - A table is made only of the two days that you named, with the earlier first. Their mean outdoor temperatures are at most 1 °C apart, and neither has a note.
-- The check for this refuses no two heating days but for a note or the weather. Finding the heating days and notes that it's given is only tested.
+- Two heating days are refused only for a note or the weather. Looking up the days and their notes is only tested.
 
 Proved, of what's saved:
 - Recording a reading adds it, unless its sensor has one for that second. No change alters or removes a saved reading, which is also checked at run time, on every save.
-- Once a datagram is recorded, every line that counts as `ok` is in the notebook with its value. A line that could be read is refused only if its sensor has another value for that second.
+- Once a datagram is recorded, every line that counts as `ok` is in the notebook with its value. A line with a valid sensor, value and time is refused only if that sensor has another value for that second.
 - Adding a note overwrites none, and forgetting one removes no other. Recording a reading, summarizing an hour, setting the threshold, and making or removing a correction leave the notes as they were.
-- A correction is refused just when it's new and overlaps another, and the lowest such number is named. A refusal or a repeat changes nothing. A new one gets the next number, from a count that never goes down. Making or removing one changes no other.
+- A valid new correction is refused exactly when it shares a second with another of the same sensor, and neither is a `drop`. The lowest such number is named.
+- A refused or repeated correction changes nothing. A new one gets the next number, from a count that never goes down. Making or removing one changes no other.
 
-The proofs take the store's tables on trust, and say nothing about a call that panics. The one about saved summaries starts from an empty notebook, and nothing checks them at run time. An earlier release's notebook opens with no corrections. That release then refuses the data, so copy the folder first if you may go back.
+The proofs take the store's tables on trust, and say nothing about a call that panics. The one about saved summaries starts from an empty notebook, and nothing checks them at run time.
 
 The rest is only tested:
-- Reading datagrams and commands, wording a datagram's reply, and which seconds make up a day, a period or a span, and that `calibrate` stops at the present.
+- Reading datagrams and commands, including which are valid, and wording the replies.
+- Which seconds make up a day, a period or a span, and that `calibrate` stops at the present.
 - What makes a start, and which are needless.
-- The way from the days' totals to a printed page, including the COPs, the fit, the verdict and the warning about a correction. So is the wording of `calibrate` and `corrections`.
+- The way from the days' totals to a printed page, including adding up several days, the COPs, the fit, the verdict and the warning about a correction.
 - That a picked day's column is the same beside any day, and the line about how the COP moved.
 - Which days are heating days, and that similar days do get paired and none twice.
 - That what's confirmed survives a crash, a power failure or a full disk.
