@@ -7,7 +7,8 @@ const friday: Date = Date { year: 2027, month: 1, day: 8 }
 const saturday: Date = friday.with_day(9)
 
 fn day_of(readings: [sensors.Reading]) -> Day {
-  Day { date: friday, summary: summary.summarize(house.timeline(readings), 0, 86_400, 200) }
+  timeline = house.timeline(house.with_moving_weather(copy readings))
+  Day { date: friday, summary: summary.summarize(timeline, 0, 86_400, 200) }
 }
 
 test "demand leaves out hot water and subtracts defrosts, once the day is over" {

@@ -39,6 +39,17 @@ pub fn readings(start: Int, plan: [(Activity, Int)], outdoor: Int = 5) -> List<R
   all
 }
 
+// Makes each hour a degree colder outdoors for its first half, and a degree warmer for its second.
+pub fn with_moving_weather(take all: List<Reading>) -> List<Reading> {
+  for edit reading in all {
+    if reading.sensor is :outdoor {
+      reading.sample.value += if reading.sample.at % 3600 < 1800 { -100 } else { 100 }
+    }
+  }
+
+  all
+}
+
 pub fn timeline(all: [Reading]) -> Timeline {
   Timeline(sensor => all.filter(reading => reading.sensor == sensor).map(reading => reading.sample))
 }

@@ -49,7 +49,7 @@ fn line_for(reading: Reading) -> Text {
 // Sends a day of January 2027, with as few readings as leave no gap.
 fn send_day(day: Int, outdoor: Int, plan: [(house.Activity, Int)]) {
   midnight = noon - 12 * 3600 + (day - 15) * 86_400
-  readings = house.readings(midnight, plan, outdoor)
+  readings = house.with_moving_weather(house.readings(midnight, plan, outdoor))
     .filter(reading => { reading.sample.at % reading.sensor.lifetime == 0 })
 
   for part in readings.chunks(2000) {
@@ -799,14 +799,20 @@ test "a repeated correction isn't confirmed while its first copy still waits for
   })
 }
 
+const new_year = last_year - 3600 - 14 * 86_400  // 2026-01-01 00:00 in the Netherlands
+
+// It's half a degree under the mean before noon, and half a degree over it from noon.
+fn weather(at: Int, mean: F64 = 5.0) -> F64 {
+  if (at - new_year) % 86_400 < 12 * 3600 { mean - 0.5 } else { mean + 0.5 }
+}
+
 // Sends 2026-01-01 to 2026-01-11, in which the return reads half a degree high.
 fn send_eleven_days() {
-  first_second = last_year - 3600 - 14 * 86_400
-  for from in first_second..first_second + 11 * 86_400 by 6 * 3600 {
+  for from in new_year..new_year + 11 * 86_400 by 6 * 3600 {
     var lines = List<Text>()
     for at in from..from + 6 * 3600 by 60 {
       lines.push("flow 12 {at}\nsupply_pipe 40 {at}\nreturn_pipe 35.5 {at}")
-      lines.push("radiator_pipe 40 {at}\nelectricity 1380 {at}\noutdoor 5 {at}")
+      lines.push("radiator_pipe 40 {at}\nelectricity 1380 {at}\noutdoor {weather(at)} {at}")
     }
 
     expect send(lines.join("\n")) == "ok 2160"
@@ -910,7 +916,8 @@ fn send_two_steps() {
       var lines = List<Text>()
       for at in from..from + 6 * 3600 by 60 {
         lines.push("flow 12 {at}\nsupply_pipe {supply} {at}\nreturn_pipe {supply - 5} {at}")
-        lines.push("radiator_pipe {supply} {at}\nelectricity {watts} {at}\noutdoor 5 {at}")
+        lines.push("radiator_pipe {supply} {at}\nelectricity {watts} {at}")
+        lines.push("outdoor {weather(at)} {at}")
       }
 
       expect send(lines.join("\n")) == "ok 2160"

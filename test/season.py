@@ -127,7 +127,8 @@ with server() as process:
     ]
 
     # Corrected into heating days, they're also the most that compare can be given as two dates.
-    model.send(PORT, TOKEN, (f"outdoor 5 {at}" for at in seconds), per_datagram=2200)
+    lines = (f"outdoor {4.5 + at % 2} {at}" for at in seconds)
+    model.send(PORT, TOKEN, lines, per_datagram=2200)
     assert page("correct electricity 2024-01-15 2024-01-16 times 25") == "ok 3"
     assert page("correct supply_pipe 2024-01-15 2024-01-16 add 5.5") == "ok 4"
     assert page("correct radiator_pipe 2024-01-15 2024-01-16 add 5.5") == "ok 5"
