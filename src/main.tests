@@ -1075,3 +1075,74 @@ test "a correction that arrives during a comparison changes both picked days, or
 test "help shows how to compare two days" {
   with_server(() => { expect ask("help").contains("\ncompare DATE DATE ") })
 }
+
+// ## Thirteen days, with a note on the seventh
+
+const eighth = new_year + 7 * 86_400
+
+fn usual(sensor: Sensor, at: Int) -> F64 {
+  match sensor {
+    :flow => 12.0
+    :supply_pipe | :radiator_pipe => 40.0
+    :return_pipe => 35.0
+    :electricity => 1380.0
+    :outdoor => weather(at)
+  }
+}
+
+// Sends 2026-01-01 to 2026-01-13. A sensor sends nothing when its value is none.
+fn send_thirteen_days(value_of: fn(Sensor, Int) -> F64?, seconds_apart: Int = 60) {
+  datagram_span = 360 * seconds_apart
+  for from in new_year..new_year + 13 * 86_400 by datagram_span {
+    var lines = List<Text>()
+    for at in from..from + datagram_span by seconds_apart {
+      for sensor in Sensor.all {
+        if value_of(sensor, at) is some(value) { lines.push("{sensor.name} {value} {at}") }
+      }
+    }
+
+    expect send(lines.join("\n")) == "ok {lines.size}"
+  }
+
+  expect ask("note 2026-01-07 nothing") == "ok"
+}
+
+// The thermometer sticks as the weather turns milder.
+fn with_stuck_thermometer(sensor: Sensor, at: Int) -> F64 {
+  match sensor {
+    :return_pipe if at >= eighth => 36.0
+    :electricity if at >= eighth => 946.0
+    :outdoor if at >= eighth => 5.0
+    else => usual(sensor, at)
+  }
+}
+
+fn expect_stuck_days_left_out() {
+  expect ask("compare")
+    == "== 2026-01-07  nothing\nNo heating days before and after it had similar weather."
+  expect ask("compare 2026-01-02 2026-01-10") == "error: 2026-01-10 isn't a heating day"
+  expect ask("demand 2026-01-06 2026-01-13") == "No fit yet: it takes 5 heating days, and has 2."
+
+  report = ask("report 2026-01-10")
+  expect line_of(report, "COP:").starts_with("3.50 overall")
+  expect line_of(report, "Mean °C:").starts_with("5.0 outdoors")
+}
+
+test "a day whose outdoor temperature never moves isn't paired or fitted, and is still reported" {
+  set_time_limit(120s)
+  with_server(() => {
+    send_thirteen_days((sensor, at) => with_stuck_thermometer(sensor, at))
+    expect_stuck_days_left_out()
+
+    wait(3m)
+    expect send("outdoor 5.01 1768042830") == "ok 1"
+    moved = ask("compare")
+    expect moved.contains("\n1 pair of similar days ")
+    expect line_of(moved, "COP for the rooms") == "3.00 3.50"
+    expect moved.ends_with("\nToo early to tell: it takes 5 pairs.")
+
+    wait(3m)
+    expect ask("correct outdoor 2026-01-10T12:00 2026-01-10T12:01 drop") == "ok 1"
+    expect_stuck_days_left_out()
+  })
+}
