@@ -4,6 +4,7 @@ import server/rules
 import server/saved_state_disk
 import ./calendar { Span }
 import ./corrections { Adjustment }
+import ./heating_days
 import ./house
 
 const start = 1_800_000_000
@@ -276,6 +277,76 @@ test "whatever order readings and corrections come in, the figures are a fresh n
   for number in state.corrections.all().keys() { expect state.uncorrect(number) }
   timeline = house.timeline(sent.sorted_by(reading => reading.sample.at))
   expect state.summarize(start, end) == summary.summarize(timeline, start, end, 200)
+}
+
+// ## Weather that never moves
+
+// These are tens of minutes, from before `start` until after `end`.
+type Slot = Int where -4 <= it <= 19
+type Nudge = Int where -1 <= it <= 1
+type Number = Int where 1 <= it <= 3
+
+type WeatherEvent =
+  | reading(Slot, is_late: Bool, Nudge)
+  | add(Slot, Slot, Nudge)
+  | drop(Slot, Slot)
+  | uncorrect(Number)
+  | settle
+
+fn outdoor_reading(at: Int, value: Int) -> Reading {
+  Reading { sensor: :outdoor, sample: Sample { at, value } }
+}
+
+fn outdoor_correction(one: Slot, other: Slot, adjustment: Adjustment) -> Correction {
+  during(:outdoor, start + 600 * min(one, other), start + 600 * (max(one, other) + 1), adjustment)
+}
+
+// The outdoor temperature in each second in which it's known, the slow way.
+fn known_weather(sent: [Reading], in_force: [Correction]) -> List<Int> {
+  counted = sent.filter_map(reading => as_corrected(reading, in_force)?.sample)
+  var known = List<Int>(), latest: Sample? = none
+  by_second = Map.of(counted, sample => (sample.at, sample))
+  for second in start - hour_size..end {
+    latest = by_second.get(second) else latest
+    if second >= start and latest is some(sample) and second - sample.at < 1800 {
+      known.push(sample.value)
+    }
+  }
+
+  known
+}
+
+const heated_throughout: Summary = house.summarize([(:heating, 180)])
+
+// Three hours stand for the day. They begin with a thermometer that's stuck at 5 °C.
+test "whatever comes in whatever order, a day is a heating day only while its weather moves" (
+  events: [WeatherEvent; 5],
+) {
+  set_time_limit(120s)
+  var state = State {}, sent = List.filled_by(11, i => outdoor_reading(start + 1200 * i - 900, 500))
+  for reading in sent { expect state.record(reading) }
+  for event in events {
+    match event {
+      :reading(slot, is_late, nudge) => {
+        reading = outdoor_reading(start + 600 * slot + if is_late { 599 } else { 0 }, 500 + nudge)
+        if state.record(reading) { sent.push(reading) }
+      }
+      :add(one, other, nudge) =>
+        _ = state.correct(outdoor_correction(one, other, :add(corrections.Degrees.units(nudge))))
+      :drop(one, other) => _ = state.correct(outdoor_correction(one, other, :drop))
+      :uncorrect(number) => _ = state.uncorrect(number)
+      :settle => state.settle_all()
+    }
+
+    known = known_weather(sent, state.corrections.all().values())
+    day = summary.Day {
+      date: Date.from_day_number(0),
+      summary: Summary { ..state.summarize(start, end), tally: heated_throughout.tally },
+    }
+
+    expect heating_days.select([day], Date.from_day_number(1)).is_empty()
+      == (10 * known.size < 9 * (end - start) or known.min() == known.max())
+  }
 }
 
 // ## An earlier release's data
