@@ -14,6 +14,7 @@
 8. From the moment that a correction is confirmed or removed, every figure is what a fresh notebook would give if it had been sent just the corrected readings, in whatever order readings and corrections came.
 9. A correction never alters or loses what a sensor sent, so removing it undoes it exactly.
 10. In `compare DATE DATE`, a day's column is the same whichever day I set beside it, and in whichever order I name them.
+11. A day whose outdoor temperature never moves is never paired or fitted, whenever and in whatever order readings and corrections came.
 
 ## Other rules
 - Rule 5 needs the reading to carry its own time.
@@ -28,6 +29,7 @@
 - Heat that moves during standby counts, in either direction. A backup heater can't be told from the compressor.
 - A start is a running second that follows a standby second, and is counted three minutes later. It's needless only if most of the three minutes before the pause and after it were room heating (or most of a shorter run), and no second of the pause is unknown.
 - The mean outdoor temperature includes unknown seconds, even those of a disbelieved 0 W.
+- Whether a day's outdoor temperature moves goes by all of its seconds too, including those in which the day before's last reading still stands.
 - A period is cut off at the present, and its time before the first reading is unknown.
 - A fit takes five heating days that span 3 °C, and a demand that rises by at least 1 W for each degree colder.
 - A day has one note at most, and a future day has none. `compare` with no dates leaves that day out, and stops at the notes before and after it.

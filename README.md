@@ -132,7 +132,7 @@ Every figure goes by the corrected readings, at once. After a long span is corre
 
 A correction can itself look like a gain. So if an `add` or a `times` has some but not all of the paired days' seconds, `compare` adds `Correction 1 covers only part of these days.` at the end, with or without dates.
 
-A notebook from a release without `correct` opens with no corrections. Once you've made one, that release refuses the data, so copy the folder first if you may go back.
+A notebook from a release without `correct` opens with no corrections. Once you've made one, that release refuses the data, so copy the folder first if you may go back. The same goes for a release that doesn't notice a stuck outdoor thermometer, once this one has run. For its first minutes on such a notebook, reports are slower.
 
 ## What the figures mean
 Heat is flow × (supply − return) × 4.14 kJ for each litre and degree. The COP is heat delivered per unit of electricity, and the COP "for the rooms" covers everything but hot water, so the rooms bear all defrosting and standby. Each second gets the first of these that fits:
@@ -151,7 +151,11 @@ Such a reading is still confirmed and kept, and `status` shows it. The rule has 
 
 A restart is *needless* if the compressor rested for under 15 minutes between two spells of room heating.
 
-`demand` and `compare` use *heating days*: finished days with at least an hour of room heating, at a COP of 0.5 or more, on which the mode and the outdoor temperature were each known 90% of the time. With no dates, `compare` pairs days from before and after a change whose mean outdoor temperatures are at most 1 °C apart, closest first, and ignores the rest.
+`demand` and `compare` use *heating days*: finished days with at least an hour of room heating, at a COP of 0.5 or more, on which the mode and the outdoor temperature were each known 90% of the time.
+
+A stuck outdoor thermometer would make milder days look similar. So a day isn't a heating day if its outdoor temperature, after corrections, has the same value in every second in which it's known. `report` and `days` still show it. The rule has its limit: a thermometer that sticks for part of a day, or jitters, isn't noticed.
+
+With no dates, `compare` pairs days from before and after a change whose mean outdoor temperatures are at most 1 °C apart, closest first, and ignores the rest.
 
 ## What's proved, and what's tested
 Proved, from the saved readings and corrections to each day's totals (`State.summarize`):

@@ -36,6 +36,7 @@ fn is_informative(summary: Summary) -> Bool {
   100 * known >= min_percent_known * summary.tally.seconds()
     and heating.seconds >= min_heating_seconds
     and 100 * heating.heat >= min_percent_delivered * heating.electricity
+    and summary.outdoor_course is :moving  // Otherwise the thermometer is taken to be stuck.
 }
 
 // The mean heat that went to the rooms, over the seconds that were measured.

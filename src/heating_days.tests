@@ -35,6 +35,14 @@ test "a day counts if the rooms were heated for an hour" {
   expect select([day], saturday).is_empty() == (minutes < 60)
 }
 
+test "a day counts only if its outdoor temperature moves within it, be it for one second" {
+  (at, counts) = each((-1, false), (1, true), (86_399, true), (86_400, false))
+  odd = sensors.Reading { sensor: :outdoor, sample: sensors.Sample { at: 86_400 + at, value: 501 } }
+  readings = (house.readings(86_400, [(:heating, 1440)]) + [odd]).sorted_by(one => one.sample.at)
+  whole = summary.summarize(house.timeline(readings), 86_400, 2 * 86_400, 200)
+  expect select([Day { date: friday, summary: whole }], saturday).is_empty() != counts
+}
+
 test "heat that moves in standby counts toward the demand" {
   summary = house.summarize([(:heating, 5), (:coasting, 5)])
   expect HeatingDay { date: friday, outdoor: 500, summary }.demand_watts() == (3450.0 + 690.0) / 2.0
@@ -63,7 +71,11 @@ fn day_with(hours: Int, watts: Int, flow: Int, rise: Int) -> Day {
   }
 
   resting = Measurement { ..running, flow: 0, electricity: 1000 }
-  var whole = Summary { outdoor: summary.Average { seconds: 86_400, sum: 0 } }
+  var whole = Summary {
+    outdoor: summary.Average { seconds: 86_400, sum: 0 },
+    outdoor_course: :moving,
+  }
+
   for second in 0..86_400 {
     measured = if second < hours * 3600 { running } else { resting }
     whole.tally.add_second(modes.classify(measured, 200), measured)

@@ -24,10 +24,21 @@ const stale: Hour = Hour { summary: none }
 
 // A release that changes how hours are summarized has to make the saved ones stale.
 Hour is store.Row {
-  version = 3
-  fn upgrade(take old: HourV2) -> Hour {
+  version = 4
+  fn upgrade(take old: HourV3) -> Hour {
     _ = old.summary
     stale
+  }
+}
+
+// These didn't say whether the outdoor temperature moved.
+data HourV3 { summary: Summary? }
+
+HourV3 is store.Row {
+  version = 3
+  fn upgrade(take old: HourV2) -> HourV3 {
+    _ = old.summary
+    HourV3 { summary: none }
   }
 }
 

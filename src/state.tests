@@ -387,3 +387,35 @@ test "a stuck meter isn't believed in what an earlier release saved and settled"
     expect measured.seconds == 3780 and measured.efficiency() == 3.15
   }
 }
+
+type StateV3 { readings: Readings = store.Table(), hours: store.Table<Int, HourV3> = store.Table() }
+
+StateV3 is store.Tables
+
+StateV3 is saved_state.Stored {
+  fn rules(_before: StateV3, _after: StateV3, edit _tx: saved_state.Tx) {}
+}
+
+const database_v3 = saved_state.Database<StateV3>.new()
+
+test "stuck and moving weather are told apart in what an earlier release saved and settled"
+    with Fs, Disk, FileInfo, FileControl = FakeDisk.new() {
+  (later, course) = each((5, summary.Course.steady(500)), (6, :moving))
+  readings =
+    steady(:outdoor, 5, start, start + hour_size) + steady(:outdoor, later, start + hour_size, end)
+
+  with saved_state.Store = saved_state_disk.open_in(database_v3, "data") {
+    database_v3.change(rules.no_caller(), (state, _) => {
+      for Reading { sensor, sample } in readings {
+        state.readings.put((sensor.name, sample.at), sample.value)
+      }
+
+      for hour in start..end by hour_size { state.hours.put(hour, HourV3 { summary: Summary {} }) }
+    })
+  }
+
+  with saved_state.Store = saved_state_disk.open_in(database, "data") {
+    whole = store.read_state(database.state(), state => state.summarize(start, end))
+    expect whole.outdoor_course == course
+  }
+}

@@ -6,6 +6,7 @@ import ./alignment { Timeline }
 import ./figures { Figure }
 import ./modes { Mode, Threshold }
 import ./restarts { Starts, history }
+import ./sensors { Hundredths }
 import ./tally { Tally }
 
 // A temperature's mean over the seconds in which it was known.
@@ -23,11 +24,20 @@ pub fn Average.mean(self) -> Int? {
   if @seconds > 0 { @sum.mul_div(1, @seconds, :half_even) } else { none }
 }
 
+// What a temperature did over the seconds in which it was known.
+pub type Course = unknown | steady(Hundredths) | moving
+
+fn Course.join(self, other: Course) -> Course {
+  if self is :unknown { return other }
+  if other is :unknown or other == self { self } else { :moving }
+}
+
 pub data Summary {
   tally: Tally = Tally(),
   starts: Starts = Starts {},
   outdoor: Average = Average {},
   radiators: Average = Average {},  // This is only while the rooms are being heated.
+  outdoor_course: Course = :unknown,
 }
 
 pub spec fn Summary.figure(self, figure: Figure) -> Int {
@@ -68,6 +78,7 @@ pub fn Summary.add(edit self, other: Summary) {
   @starts.needless += other.starts.needless
   @outdoor.add(other.outdoor)
   @radiators.add(other.radiators)
+  @outdoor_course = @outdoor_course.join(other.outdoor_course)
 }
 
 pub data Day { date: Date, summary: Summary }
@@ -109,6 +120,7 @@ pub fn summarize(timeline: Timeline, from: Int, to: Int, threshold: Threshold) -
     prove figures.measured_at(timeline, second) == timeline.measurement(second)
     if timeline.value(:outdoor, second) is some(outdoor) {
       summary.outdoor.add(Average { seconds: 1, sum: outdoor })
+      summary.outdoor_course = summary.outdoor_course.join(:steady(outdoor))
     }
 
     if timeline.measurement(second) is some(measured)
