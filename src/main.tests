@@ -28,8 +28,8 @@ fn send(lines: Str, board: Str = "board") -> Text {
 }
 
 // Returns the reply, which is empty if there wasn't one.
-fn ask(request: Str, connection: Str = "owner") -> Text {
-  write_bytes(connection, "{request}\n", 10s).bytes().utf8_lossy().trim_end()
+fn ask(request: Str, connection: Str = "owner", timeout: Duration = 10s) -> Text {
+  write_bytes(connection, "{request}\n", timeout).bytes().utf8_lossy().trim_end()
 }
 
 // Returns the words that follow `label` on the first line that begins with it.
@@ -1144,5 +1144,50 @@ test "a day whose outdoor temperature never moves isn't paired or fitted, and is
     wait(3m)
     expect ask("correct outdoor 2026-01-10T12:00 2026-01-10T12:01 drop") == "ok 1"
     expect_stuck_days_left_out()
+  })
+}
+
+// The compressor rests for each hour's last five minutes. From the eighth, the flow meter is silent
+// then.
+fn with_silent_rests(sensor: Sensor, at: Int) -> F64? {
+  is_resting = at % 3600 >= 55 * 60
+  match sensor {
+    :flow if is_resting => if at < eighth { 0.0 } else { none }
+    :electricity if is_resting => 15.0
+    else => usual(sensor, at)
+  }
+}
+
+test "a comparison says that a sensor that's silent at rest may hide restarts" {
+  set_time_limit(240s)
+  with_server(() => {
+    send_thirteen_days((sensor, at) => with_silent_rests(sensor, at), seconds_apart: 20)
+    reply = ask("compare", timeout: 1m)  // The simulated disk is slow to read this much.
+    expect line_of(reply, "needless restarts a day") == "23.8 0.2"
+    expect line_of(reply, "COP for the rooms") == "3.00 3.09"
+    expect reply.lines()[8..] == [
+      "It helped. The COP rose in 6 pairs, and fell in 0.",
+      "Restarts may be missed: 0.0 and 1.3 hours a day are unknown.",
+    ]
+  })
+}
+
+test "it says so from 1,800 unknown seconds a day, and before any warning about a correction" {
+  set_time_limit(120s)
+  picked: Str = "compare 2026-01-02 2026-01-10"
+  missed: Str = "Restarts may be missed: 0.0 and 0.5 hours a day are unknown."
+  with_server(() => {
+    send_thirteen_days((sensor, at) => usual(sensor, at))
+    expect ask("correct flow 2026-01-10T00:00 2026-01-10T00:30 drop") == "ok 1"
+    expect ask(picked).lines()[7..] == ["The COP stayed the same."]
+
+    expect ask("correct flow 2026-01-10T00:30 2026-01-10T00:31 drop") == "ok 2"
+    expect ask(picked).lines()[7..] == ["The COP stayed the same.", missed]
+    all_days = ask("compare")
+    expect all_days.contains("\n6 pairs of similar days ") and not all_days.contains("Restarts")
+
+    expect ask("correct electricity 2026-01-10 onward times 1.1") == "ok 3"
+    expect ask(picked).lines()[7..]
+      == ["The COP fell by 0.27.", missed, "Correction 3 covers only part of these days."]
   })
 }
