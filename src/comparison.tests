@@ -244,6 +244,48 @@ test "no gap in a steady house's readings changes what a comparison prints" (
   expect page_of(partial, whole) == page_of(whole, whole)
 }
 
+// A day's unknown time.
+table Unknown | seconds: Int {
+  nothing     | 0
+  just_under  | 1799
+  half_hour   | 1800
+  just_over   | 1801
+  hour        | 3600
+  tenth       | 8640
+}
+
+fn day_with_gap(number: Int, unknown: Unknown, watts: Int = 1000) -> HeatingDay {
+  var made = day(number, 0, watts)
+  made.summary.tally.add_unknown_seconds(unknown.seconds)
+  made
+}
+
+fn line_about_gaps(gaps: [(Unknown, Unknown)]) -> List<Text> {
+  before = F64(gaps.sum(gap => gap.0.seconds)) / F64(gaps.size) / 3600.0
+  after = F64(gaps.sum(gap => gap.1.seconds)) / F64(gaps.size) / 3600.0
+  if before < 0.5 and after < 0.5 { return [] }
+  both = [before, after].map(hours => hours.round_to(1).to_fixed(1)).join(" and ")
+  ["Restarts may be missed: {both} hours a day are unknown."]
+}
+
+type PairCount = Int where 1 <= it <= 6
+type Watts = Int where 900 <= it <= 1100
+
+test "whatever the verdict, a table warns just when a side averages half an hour unknown" (
+  gaps: [(Unknown, Unknown); 6],
+  count: PairCount,
+  watts: Watts,
+) {
+  pairs = gaps[..count].map(((before, after)) => Pair {
+    before: day_with_gap(0, before),
+    after: day_with_gap(2, after, watts),
+  })
+
+  expect pages.before_and_after(Comparison(pairs)).lines()[8..].map(line => "{line}")
+    == line_about_gaps(gaps[..count])
+  expect pages.two_days(pairs[0]).lines()[8..].map(line => "{line}") == line_about_gaps(gaps[..1])
+}
+
 // ## Corrections
 
 // Days 1 and 5 are paired, and so are days 2 and 7.
