@@ -42,6 +42,7 @@ For a real house, choose a random token of 16 characters or more with no spaces,
 Each can report at its own rate, and a reading stands until the next or until its time is up. Every 10 to 30 seconds is enough to catch a defrost.
 
 Before you install them:
+- **Sensors must keep reporting at rest.** One that falls silent makes the pause unknown, which hides its needless restart. A meter's -0.4 W is refused, so have it send 0.
 - **The third thermometer is needed,** on the radiators' pipe, to tell the rooms from the tank. Without it, every second is unknown.
 - **It has to follow the supply within 3 °C** while the rooms are heated. One that lags by a minute, or reads low, turns room heating into hot water and hides needless restarts.
 - **The supply's and the return's thermometers are taken to agree.** An offset of 0.3 °C can move the COP by a tenth of its value, so [find it and correct it](#correcting-a-sensor).
@@ -149,7 +150,11 @@ A meter that's stuck at 0 W would make the heat look free. So a reading of exact
 
 Such a reading is still confirmed and kept, and `status` shows it. The rule has its limits: the first three minutes still count, and a meter that's stuck at another value, or a stuck flow meter, isn't noticed.
 
-A restart is *needless* if the compressor rested for under 15 minutes between two spells of room heating.
+A restart is *needless* if the compressor rested for under 15 minutes between two spells of room heating. Unknown time can hide one, so if either side's days average 1,800 unknown seconds or more, `compare` adds this line, with the earlier side first:
+
+    Restarts may be missed: 0.0 and 1.3 hours a day are unknown.
+
+It follows the verdict, or the line about two picked days' COP, and comes before any warning about a correction.
 
 `demand` and `compare` use *heating days*: finished days with at least an hour of room heating, at a COP of 0.5 or more, on which the mode and the outdoor temperature were each known 90% of the time.
 

@@ -19,6 +19,9 @@ const min_gain = 0.03
 // day: at 30 °C, going from 15 to 16 °C outdoors gains an ideal heat pump 7%.
 const max_gain_per_degree = 0.08
 
+// A restart can't be seen in unknown time, and this much a day is worth a warning.
+const min_unknown_seconds = 1_800
+
 pub data Pair { before: HeatingDay, after: HeatingDay }
 
 fn outdoor_gap(one: HeatingDay, other: HeatingDay) -> Int { (one.outdoor - other.outdoor).abs() }
@@ -161,6 +164,11 @@ pub fn Comparison.new(pairs: [Pair]) -> Comparison {
 pub fn Comparison.per_day(self, side: Summary, total: Int) -> F64 {
   share_measured = F64(side.tally.measured().seconds) / F64(side.tally.seconds())
   F64(total) / share_measured / F64(@pairs)
+}
+
+// Scaling up can't mend the restarts if the unknown time is just when the compressor rests.
+pub fn Comparison.may_miss_restarts(self) -> Bool {
+  max(@before.tally.unknown_seconds, @after.tally.unknown_seconds) >= min_unknown_seconds * @pairs
 }
 
 fn efficiency(days: Summary) -> F64 {

@@ -980,7 +980,8 @@ test "a picked day is scaled up for unknown time, as long as it's a heating day"
   with_server(() => {
     send_two_steps()
     expect ask("correct flow 2026-01-06T00:00 2026-01-06T02:00 drop") == "ok 1"
-    expect ask(across_both) == both_steps
+    expect ask(across_both)
+      == "{both_steps}\nRestarts may be missed: 0.0 and 2.0 hours a day are unknown."
     expect ask("correct flow 2026-01-06T02:00 2026-01-06T03:00 drop") == "ok 2"
     expect ask(across_both) == "error: 2026-01-06 isn't a heating day"
   })
@@ -1052,7 +1053,10 @@ test "today can't be picked until it's over" {
     expect ask("forget today") == "ok"
 
     move_clock(1h)
-    expect ask("compare yesterday 2027-01-14").ends_with("\nThe COP stayed the same.")
+    expect ask("compare yesterday 2027-01-14").lines()[7..] == [
+      "The COP stayed the same.",
+      "Restarts may be missed: 1.0 and 1.0 hours a day are unknown.",
+    ]
   })
 }
 

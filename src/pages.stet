@@ -171,7 +171,7 @@ pub fn before_and_after(compared: Comparison) -> Text {
     :unclear => "No clear difference. {score}"
   }
 
-  "{side_by_side(heading, compared)}\n{verdict}"
+  "{side_by_side(heading, compared)}\n{verdict}{unknown_time_warning(compared)}"
 }
 
 pub fn two_days(pair: Pair) -> Text {
@@ -185,7 +185,8 @@ pub fn two_days(pair: Pair) -> Text {
     "stayed the same"
   }
 
-  "{side_by_side(heading, Comparison([pair]))}\nThe COP {change}."
+  compared = Comparison([pair])
+  "{side_by_side(heading, compared)}\nThe COP {change}.{unknown_time_warning(compared)}"
 }
 
 type Cop = Decimal(2)
@@ -205,7 +206,15 @@ pub fn why_no_pair(reason: NoPair) -> Text {
   }
 }
 
-// Each line begins with a line break, since they follow a verdict.
+// A warning begins with a line break, since it's added to the end of a page.
+fn unknown_time_warning(compared: Comparison) -> Text {
+  if not compared.may_miss_restarts() { return "" }
+  both = [compared.before, compared.after].map(
+    side => fixed(F64(side.tally.unknown_seconds) / F64(compared.pairs) / 3600.0, 1)
+  )
+  "\nRestarts may be missed: {both.join(" and ")} hours a day are unknown."
+}
+
 pub fn warnings(partial_corrections: [Int]) -> Text {
   partial_corrections
     .map(number => "\nCorrection {number} covers only part of these days.")
