@@ -1195,3 +1195,42 @@ test "it says so from 1,800 unknown seconds a day, and before any warning about 
       == ["The COP fell by 0.27.", missed, "Correction 3 covers only part of these days."]
   })
 }
+
+// Each day is a degree colder than the one before, and takes 207 W more.
+fn growing_colder(sensor: Sensor, at: Int) -> F64 {
+  days = F64((at - new_year) / 86_400)
+  match sensor {
+    :outdoor => weather(at, 10.0 - days)
+    :return_pipe => 38.5 - 0.25 * days
+    else => usual(sensor, at)
+  }
+}
+
+// Returns the heat loss in watts for each degree, the need in kW, and the lines after the fit.
+fn fit_of(command: Str) -> (Text, Text, Text) {
+  reply = ask(command)
+  (
+    line_of(reply, "Heat loss:").cut(' ').0,
+    line_of(reply, "Needed at -10 °C:").cut(' ').0,
+    reply.lines()[5..].join("\n"),
+  )
+}
+
+test "demand says which corrections cover only part of its days, even if there's no fit" {
+  set_time_limit(120s)
+  warning: Str = "Correction 1 covers only part of these days."
+  with_server(() => {
+    send_thirteen_days((sensor, at) => growing_colder(sensor, at))
+    expect fit_of("demand") == ("207", "5.4", "")
+
+    expect ask("correct return_pipe 2026-01-07 onward add -0.5") == "ok 1"
+    expect fit_of("demand") == ("255", "6.3", warning)
+    expect fit_of("demand 2026-01-07 2026-01-13") == ("207", "5.8", "")
+    expect ask("demand 2026-01-06 2026-01-07")
+      == "No fit yet: it takes 5 heating days, and has 2.\n{warning}"
+
+    expect ask("correct flow 2026-01-01 2026-01-06 drop") == "ok 2"
+    expect ask("demand").starts_with("Fitted to 7 heating days")
+    expect fit_of("demand") == ("207", "5.8", "")
+  })
+}
