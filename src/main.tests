@@ -858,6 +858,39 @@ test "each comparison has its own warnings, in order of number, whatever its ver
   })
 }
 
+test "every reply that sets days against each other warns of a correction that has only some" {
+  set_time_limit(120s)
+  commands: List<(Str, List<Int>)> = [
+    ("demand", [8, 10, 12]),
+    ("demand 2027-01-09 2027-01-13", [10, 12]),
+    ("demand 2027-01-10 2027-01-11", [10]),
+    ("demand 2027-01-11 2027-01-11", []),
+    ("compare", [8, 10]),
+    ("compare 2027-01-08 2027-01-12", [8, 12]),
+  ]
+
+  // Each is a day and an hour.
+  edges = [(8, 0), (9, 0), (10, 12), (12, 0), (13, 0)]
+  with_server(() => {
+    for day in [8, 10, 12] { send_day(day, 5, winter_day(3)) }
+    expect ask("note 2027-01-09 x") == "ok"
+    for i, from in edges {
+      for to in edges[i + 1..] {
+        span = [from, to].map(((day, hour)) => "2027-01-{day.zero_pad(2)}T{hour.zero_pad(2)}:00")
+        number = line_of(ask("correct flow {span.join(" ")} times 1"), "ok")
+        for (command, days) in commands {
+          is_partial = days.any(day => from < (day + 1, 0) and (day, 0) < to)
+            and days.any(day => (day, 0) < from or to < (day + 1, 0))
+          expect ask(command).ends_with("\nCorrection {number} covers only part of these days.")
+            == is_partial
+        }
+
+        expect ask("uncorrect {number}") == "ok"
+      }
+    }
+  })
+}
+
 // ## Finding the offset
 
 const no_circulation: Str = "The water didn't circulate in standby for over ten minutes."
