@@ -24,7 +24,8 @@
 - A correction's decimals are counted without trailing zeros, so `add 0.500` is `add 0.5`. `add 0` and `times 1` are corrections like any other.
 - A TO of 9999-12-31 is the same as `onward`.
 - Correcting one day doesn't make a year's report slow.
-- The warning that a correction covers only part of the paired days follows any verdict, even `Too early to tell`, and the line about two picked days' COP. It goes by each correction's own span, whether or not the sensor has readings there.
+- The warnings about missed restarts and about corrections follow any verdict, even `Too early to tell`. A comparison with no pairs has neither.
+- The warning that a correction covers only part of the days goes by each correction's own span, whether or not the sensor has readings there.
 - `calibrate` counts real hours, so it refuses `onward`, and two dates of which one has 25 hours. The 600 seconds may lie before its span, and the present second isn't past. A mean that's exactly halfway goes to the even hundredth.
 - Heat that moves during standby counts, in either direction. A backup heater can't be told from the compressor.
 - A start is a running second that follows a standby second, and is counted three minutes later. It's needless only if most of the three minutes before the pause and after it were room heating (or most of a shorter run), and no second of the pause is unknown.

@@ -131,7 +131,7 @@ A `drop` may overlap anything, and wins. Otherwise, two corrections of one senso
 
 Every figure goes by the corrected readings, at once. After a long span is corrected, reports are slower for a minute or two. What was sent is kept, so `uncorrect` undoes a correction exactly, and `status` and `conflict` go by the values that were sent.
 
-A correction can itself look like a gain. So if an `add` or a `times` has some but not all of the paired days' seconds, `compare` adds `Correction 1 covers only part of these days.` at the end, with or without dates.
+A correction can itself look like a gain. So if an `add` or a `times` has some but not all of the paired days' seconds, `compare` adds `Correction 1 covers only part of these days.` at the end, with or without dates. It can also bend a fit, so `demand` ends with the same warning, even after `No fit`, going by the heating days of the period that you asked for.
 
 A notebook from a release without `correct` opens with no corrections. Once you've made one, that release refuses the data, so copy the folder first if you may go back. The same goes for a release that doesn't notice a stuck outdoor thermometer, once this one has run. For its first minutes on such a notebook, reports are slower.
 

@@ -1,8 +1,6 @@
 // Compares the days before and after a settings change. The weather moves the efficiency more than
 // most settings do, so a day counts only if there's one like it on the other side.
 import time { Date }
-import ./calendar
-import ./corrections { Correction }
 import ./heating_days { HeatingDay }
 import ./summary { Summary }
 
@@ -129,19 +127,8 @@ fn pick_day(days: [HeatingDay], changes: [Date], date: Date) -> HeatingDay {
   days.first_where(day => day.date == date) else fail NoPair.not_a_heating_day(date)
 }
 
-// A correction that covers only part of the paired days can itself look like a gain or a loss.
-// Returns the numbers of those that do.
-pub fn partial_corrections(pairs: [Pair], in_force: [(Int, Correction)]) -> List<Int> {
-  days = pairs
-    .flat_map(pair => [pair.before.date, pair.after.date])
-    .map(date => (calendar.start_of(date), calendar.end_of(date)))
-  partial = in_force.filter(((_, correction)) => {
-    correction.adjustment is not :drop
-      and days.any(((from, to)) => correction.span.has_any(from, to))
-      and not days.all(((from, to)) => correction.span.has_all(from, to))
-  })
-
-  partial.map(((number, _)) => number)
+pub fn paired_days(pairs: [Pair]) -> List<HeatingDay> {
+  pairs.flat_map(pair => [pair.before, pair.after])
 }
 
 pub type Verdict = too_few_pairs | better | worse | unclear

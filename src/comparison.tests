@@ -1,6 +1,6 @@
 import ./alignment { Measurement }
 import ./calendar { Span }
-import ./corrections { Adjustment }
+import ./corrections { Adjustment, Correction }
 import ./house
 import ./pages
 import ./sensors
@@ -292,7 +292,7 @@ test "whatever the verdict, a table warns just when a side averages half an hour
 fn is_partial(from: Int, to: Int?, adjustment: Adjustment = :add(1)) -> Bool {
   pairs = [(1, 5), (2, 7)].map(((i, j)) => Pair { before: day(i, 0), after: day(j, 0) })
   correction = Correction { sensor: :outdoor, span: Span { from, to }, adjustment }
-  partial_corrections(pairs, [(9, correction)]) == [9]
+  heating_days.partial_corrections(paired_days(pairs), [(9, correction)]) == [9]
 }
 
 fn midnight(number: Int) -> Int { calendar.start_of(date(number)) }

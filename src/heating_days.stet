@@ -1,6 +1,8 @@
 // Picks the days that say something about the house. Its walls store heat for hours, so only a
 // whole day's heat can be set against the weather.
 import time { Date }
+import ./calendar
+import ./corrections { Correction }
 import ./summary { Day, Summary }
 
 const min_percent_known = 90
@@ -42,4 +44,17 @@ fn is_informative(summary: Summary) -> Bool {
 // The mean heat that went to the rooms, over the seconds that were measured.
 pub fn HeatingDay.demand_watts(self) -> F64 {
   F64(@summary.tally.rooms().heat) / 1000.0 / F64(@summary.tally.measured().seconds)
+}
+
+// A correction that covers only part of the days can itself look like a gain, or bend a fit.
+// Returns the numbers of those that do.
+pub fn partial_corrections(days: [HeatingDay], in_force: [(Int, Correction)]) -> List<Int> {
+  spans = days.map(day => (calendar.start_of(day.date), calendar.end_of(day.date)))
+  partial = in_force.filter(((_, correction)) => {
+    correction.adjustment is not :drop
+      and spans.any(((from, to)) => correction.span.has_any(from, to))
+      and not spans.all(((from, to)) => correction.span.has_all(from, to))
+  })
+
+  partial.map(((number, _)) => number)
 }

@@ -8,6 +8,7 @@ import server/store
 import ./calendar { Period }
 import ./comparison { Comparison }
 import ./corrections { Correction }
+import ./heating_days { HeatingDay }
 import ./history
 import ./modes { Threshold }
 import ./pages
@@ -57,7 +58,7 @@ fn respond(request: Request, now: Int) -> Text {
     :status => status(saved, now)
     :report(period) => pages.report(history.days(saved, period, now))
     :days(period) => pages.diary(history.days(saved, period, now))
-    :demand(period) => pages.heat_demand(history.usable_days(saved, period, now))
+    :demand(period) => demand(saved, period, now)
     :compare => compare(saved, now)
     :compare_days(one, other) => compare_days(saved, one, other, now)
     :threshold(watts) => set_threshold(watts)
@@ -78,6 +79,11 @@ fn status(saved: Frozen<State>, now: Int) -> Text {
   pages.status(latest, saved.threshold, now)
 }
 
+fn demand(saved: Frozen<State>, period: Period?, now: Int) -> Text {
+  days = history.usable_days(saved, period, now)
+  "{pages.heat_demand(days)}{correction_warnings(saved, days)}"
+}
+
 fn compare(saved: Frozen<State>, now: Int) -> Text {
   // A comparison is told of every note, so that it stops at the others.
   claim before comparison.pairs_around(_, given, change) {
@@ -88,10 +94,9 @@ fn compare(saved: Frozen<State>, now: Int) -> Text {
   changes = saved.notes.all().keys()
   if changes.is_empty() { return no_notes }
   days = history.usable_days(saved, none, now)
-  in_force = saved.corrections.all().to_list()
   sections = saved.notes.all().to_list().map(((date, note)) => {
     pairs = comparison.pairs_around(days, changes, date)
-    warnings = pages.warnings(comparison.partial_corrections(pairs, in_force))
+    warnings = correction_warnings(saved, comparison.paired_days(pairs))
     "== {date}  {note.text}\n{pages.before_and_after(Comparison(pairs))}{warnings}"
   })
 
@@ -116,8 +121,11 @@ fn compare_days(saved: Frozen<State>, one: Date, other: Date, now: Int) -> Text 
     return "error: {pages.why_no_pair(reason)}"
   }
 
-  partial = comparison.partial_corrections([pair], saved.corrections.all().to_list())
-  "{pages.two_days(pair)}{pages.warnings(partial)}"
+  "{pages.two_days(pair)}{correction_warnings(saved, [pair.before, pair.after])}"
+}
+
+fn correction_warnings(saved: State, days: [HeatingDay]) -> Text {
+  pages.warnings(heating_days.partial_corrections(days, saved.corrections.all().to_list()))
 }
 
 fn set_threshold(watts: Threshold) -> Text {
