@@ -1,8 +1,8 @@
 // These tests run the real main on a simulated network, disk and clock.
 import tasks
 import server/scenarios {
-  checkpoint, power_loss, send_sigterm, set_disk_fault, start, udp_connect_to, move_clock, wait,
-  write_bytes,
+  DiskFault, checkpoint, power_loss, send_sigterm, set_disk_fault, start, udp_connect_to,
+  move_clock, wait, write_bytes,
 }
 import ./house
 import ./sensors { Reading, Sensor }
@@ -22,9 +22,9 @@ fn with_server(scenario: fn()) {
 }
 
 // Sends readings with the right token. Returns the reply, which is empty if there wasn't one.
-fn send(lines: Str, board: Str = "board") -> Text {
+fn send(lines: Str, board: Str = "board", timeout: Duration = 10s) -> Text {
   udp_connect_to(board, 8091)
-  write_bytes(board, "{token} {lines}", 10s).bytes().utf8_lossy().trim_end()
+  write_bytes(board, "{token} {lines}", timeout).bytes().utf8_lossy().trim_end()
 }
 
 // Returns the reply, which is empty if there wasn't one.
@@ -1265,5 +1265,63 @@ test "demand says which corrections cover only part of its days, even if there's
     expect ask("correct flow 2026-01-01 2026-01-06 drop") == "ok 2"
     expect ask("demand").starts_with("Fitted to 7 heating days")
     expect fit_of("demand") == ("207", "5.8", "")
+  })
+}
+
+// ## A disk that stalls
+
+// A reading without a time, which is sent 0.2 seconds into a second after `noon`.
+data Untimed { second: Int, sensor: Sensor, value: F64 }
+
+fn Untimed.line(self, value: F64) -> Text { "{@sensor.name} {value} {noon + @second}" }
+
+// Each indoor sensor has a new value in each of these seconds.
+fn every_second(seconds: Int) -> List<Untimed> {
+  List.filled_by(5 * seconds, i => Untimed {
+    second: i / 5,
+    sensor: Sensor.all[i % 5],
+    value: F64(1 + i / 5),
+  })
+}
+
+// The disk has the fault from `noon`, for `stall`. Returns the replies.
+fn send_during(fault: DiskFault, stall: Duration, readings: [Untimed]) -> List<Text> {
+  set_disk_fault(fault, optional: true)
+  (replies, _) = tasks.all(
+    () => tasks.map_index(readings.size, i => {
+      Untimed { second, sensor, value } = readings[i]
+      wait(Duration.from_ms((noon + second) * 1000 + 200 - checkpoint().at))
+      send("{sensor.name} {value}", "sensor-{i}", timeout: stall + 1m)
+    }),
+    () => {
+      wait(stall)
+      set_disk_fault(:ok)
+    },
+  )
+
+  replies
+}
+
+// A sensor's second has a reading just if a 0 is refused for it. So this fills the others with 0.
+fn expect_just_these_saved(readings: [Untimed]) {
+  count = readings.size
+  expect send(readings.map(one => one.line(0.0)).join("\n")).starts_with("ok 0")
+  expect send(readings.map(one => one.line(one.value)).join("\n")) == "ok {count}"
+
+  var zeros = List<Text>()
+  for at in noon..=checkpoint().at / 1000 {
+    for sensor in Sensor.all { zeros.push("{sensor.name} 0 {at}") }
+  }
+
+  expect send(zeros.join("\n")).words().get(1) == "{zeros.size - count}"
+}
+
+test "while syncs take 20 seconds, each reading without a time gets the second in which it came" {
+  readings = every_second(30) + [Untimed { second: 14, sensor: :outdoor, value: 4.5 }]
+  with_server(() => {
+    expect send_during(:slow(20s), 20s, readings).filter(reply => reply != "ok 1") == []
+    expect_just_these_saved(readings)
+    wait(1s)
+    expect send("flow 1") == "ok 1"
   })
 }
