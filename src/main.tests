@@ -1,8 +1,8 @@
 // These tests run the real main on a simulated network, disk and clock.
 import tasks
 import server/scenarios {
-  DiskFault, checkpoint, power_loss, send_sigterm, set_disk_fault, start, udp_connect_to,
-  move_clock, wait, write_bytes,
+  checkpoint, power_loss, send_sigterm, set_disk_fault, start, udp_connect_to, move_clock, wait,
+  write_bytes,
 }
 import ./house
 import ./sensors { Reading, Sensor }
@@ -1284,9 +1284,9 @@ fn every_second(seconds: Int) -> List<Untimed> {
   })
 }
 
-// The disk has the fault from `noon`, for `stall`. Returns the replies.
-fn send_during(fault: DiskFault, stall: Duration, readings: [Untimed]) -> List<Text> {
-  set_disk_fault(fault, optional: true)
+// Each sync that begins within `stall` of `noon` takes that long. Returns the replies.
+fn send_during_stall(stall: Duration, readings: [Untimed]) -> List<Text> {
+  set_disk_fault(:slow(stall))
   (replies, _) = tasks.all(
     () => tasks.map_index(readings.size, i => {
       Untimed { second, sensor, value } = readings[i]
@@ -1319,9 +1319,25 @@ fn expect_just_these_saved(readings: [Untimed]) {
 test "while syncs take 20 seconds, each reading without a time gets the second in which it came" {
   readings = every_second(30) + [Untimed { second: 14, sensor: :outdoor, value: 4.5 }]
   with_server(() => {
-    expect send_during(:slow(20s), 20s, readings).filter(reply => reply != "ok 1") == []
+    expect send_during_stall(20s, readings).filter(reply => reply != "ok 1") == []
     expect_just_these_saved(readings)
     wait(1s)
     expect send("flow 1") == "ok 1"
+  })
+}
+
+type Stall = Int where 1 <= it <= 40
+type Sending = Int where 0 <= it <= 20
+
+// test/stall.py holds up the disk's other calls, which block the store's whole core.
+test "however long syncs take, readings without a time get the seconds in which they came" (
+  stall: Stall,
+  sending: Sending,
+) {
+  set_time_limit(120s)
+  readings = every_second(sending) + [Untimed { second: stall - 1, sensor: :outdoor, value: 4.5 }]
+  with_server(() => {
+    expect send_during_stall(1s * stall, readings).filter(reply => reply != "ok 1") == []
+    expect_just_these_saved(readings)
   })
 }
