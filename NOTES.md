@@ -15,9 +15,11 @@
 9. A correction never alters or loses what a sensor sent, so removing it undoes it exactly.
 10. In `compare DATE DATE`, a day's column is the same whichever day I set beside it, and in whichever order I name them.
 11. A day whose outdoor temperature never moves is never paired or fitted, whenever and in whatever order readings and corrections came.
+12. A confirmed reading without a time has the second in which it came.
 
 ## Other rules
 - Rule 5 needs the reading to carry its own time.
+- While 64 datagrams are being saved, 4 MiB of others can wait, each counting for 1 KiB more than its lines. One that doesn't fit gets no reply, and isn't saved. Six sensors that each report every second take over ten minutes to fill that.
 - Values are rounded to hundredths. One that's exactly halfway may go up or down, but the same way each time. A time may be from 2010 until a minute ahead of the server's clock.
 - Readings are kept for good, even those that a correction drops.
 - By rule 8, a report with no dates begins on the day of the first reading that isn't dropped. If all are, it says that there are no readings yet.

@@ -50,7 +50,7 @@ Before you install them:
 - **Cooling counts as defrosting,** and is subtracted from the heat.
 - **The heat formula is for plain water,** with no glycol.
 
-A datagram has the token, and then lines of `NAME VALUE [UNIX_SECONDS]`. A reading without a time is dated when it arrives. One with a time may come late, twice or out of order, so you can load old logs too. In bash:
+A datagram has the token, and then lines of `NAME VALUE [UNIX_SECONDS]`. A reading without a time is dated when it arrives, however slow the disk is. One with a time may come late, twice or out of order, so you can load old logs too. In bash:
 
     echo "$SENSOR_TOKEN outdoor 4.5" > /dev/udp/127.0.0.1/7300
     demo/ask.py 7301 status
@@ -60,7 +60,7 @@ A datagram has the token, and then lines of `NAME VALUE [UNIX_SECONDS]`. A readi
 | `ok 3` | All three readings are on disk, with the values that you sent |
 | `ok 2 refused 1 line 3 out_of_range` | The good lines are on disk, and it names the first bad one. The other reasons are `malformed`, `unknown_sensor`, `too_early`, `in_the_future` and `conflict` |
 | `retry` | Saving failed, so send it again |
-| nothing | The token is wrong, or a datagram was lost |
+| nothing | The token is wrong, a datagram was lost, or too many are waiting for the disk |
 
 A sensor has one value for a second, rounded to hundredths. The same value again is `ok`. A different one is a `conflict`, and the first is kept, also within one datagram and for readings without a time. So to mend a log that's in the wrong unit, use `correct`, and don't send it again.
 
@@ -202,6 +202,7 @@ The rest is only tested:
 - The way from the days' totals to a printed page, including adding up several days, the COPs, the fit, the verdict and the warning about a correction.
 - That a picked day's column is the same beside any day, and the line about how the COP moved.
 - Which days are heating days, and that similar days do get paired and none twice.
+- That a reading without a time gets the second in which it came, even while the disk stalls.
 - That what's confirmed survives a crash, a power failure or a full disk.
 
 test/season.py checks the built server against the made-up house's true figures. It hasn't been tried on a real heat pump.

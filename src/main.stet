@@ -2,15 +2,16 @@
 //
 // A notebook for a heat pump's season. README.md describes the protocols.
 import cli
+import cores
 import net
 import system
 import tasks
-import server/config
 import server/listener
 import server/saved_state
 import server/saved_state_disk
 import ./collector
 import ./history
+import ./sensor_socket { Exchange, Thread }
 import ./state { database }
 import ./talk
 
@@ -20,8 +21,8 @@ data Options is cli.Cli {
   data: cli.File?,       // the folder that holds the notebook (data by default)
 }
 
-fn serve(options: Options, tokens: config.Tokens) {
-  socket = net.listen_udp(options.sensors.host, options.sensors.port)
+fn serve(options: Options) {
+  sensor_socket.open()
   has_listened = listener.serve(
     "127.0.0.1",
     options.port,
@@ -30,18 +31,27 @@ fn serve(options: Options, tokens: config.Tokens) {
     connection => talk.handle_connection(edit connection),
     talk.send_goodbye,
     background: () => {
-      _ = tasks.all(() => collector.run(socket, tokens), () => history.keep_settled())
+      _ = tasks.all(() => collector.run(), () => history.keep_settled())
     },
   )
   if not has_listened { tasks.quit(1) }
+  sensor_socket.close()
 }
 
 fn main() {
   system.private_file_modes()  // The readings show when somebody is at home.
   options = cli.read<Options>("notebook")
-  tokens = collector.read_token()
+  tokens = sensor_socket.read_token()
   data: Path = options.data?.path() else "data"
   with saved_state.Store = saved_state_disk.open_in(database, data) {
-    database.upkeep().run(() => serve(options, tokens))
+    with Exchange = sensor_socket.Queues(), Thread = cores.Crew<sensor_socket.Job>.new() {
+      database.upkeep().run(
+        () => cores.with_threads(
+          Thread,
+          () => serve(options),
+          _ => sensor_socket.run(options.sensors, tokens),
+        )
+      )
+    }
   }
 }

@@ -71,9 +71,32 @@ def check_dates(call, stall, seconds):
         assert reply(send(f"{name} {value} {at}" for name, value, at, _ in sent)) == f"ok {len(sent)}"
 
 
+def check_memory():
+    """Sends 600 MB in the largest datagrams, and then many small ones, while nothing is saved."""
+    with stalling_server("fdatasync", 8) as server, send([]) as sender:
+        for lines, count in [("outdoor 1\n".ljust(65_480), 10_000), ("outdoor 1", 100_000)]:
+            for i in range(count):
+                sender.sendto(f"{TOKEN} {lines}".encode(), ("127.0.0.1", PORT))
+                if i % (count // 1000) == 0:
+                    time.sleep(0.001)
+
+        with open(f"/proc/{server.pid}/status") as status:
+            [peak] = [int(line.split()[1]) for line in status if line.startswith("VmHWM:")]
+        print(f"peak memory: {peak // 1024} MB")
+        assert peak < 100 * 1024
+
+        # Once the disk has caught up, there's room again.
+        sender.settimeout(10)
+        with contextlib.suppress(socket.timeout):
+            while sender.recv(200):
+                pass
+        assert reply(send(["flow 1"])) == "ok 1"
+
+
 if not shutil.which("strace"):
     skip("it takes strace")
 
 check_dates("pwrite64", stall=3, seconds=4)
 check_dates("preadv2", stall=3, seconds=4)
 check_dates("fdatasync", stall=16, seconds=17)
+check_memory()
