@@ -62,7 +62,12 @@ A datagram has the token, and then lines of `NAME VALUE [UNIX_SECONDS]`. A readi
 | `retry` | Saving failed, so send it again |
 | nothing | The token is wrong, a datagram was lost, or too many are waiting for the disk |
 
-A sensor has one value for a second, rounded to hundredths. The same value again is `ok`. A different one is a `conflict`, and the first is kept, also within one datagram and for readings without a time. So to mend a log that's in the wrong unit, use `correct`, and don't send it again.
+A sensor has one value for a second, rounded to hundredths. The same value again is `ok`. A different one is a `conflict`, and the first is kept, also within one datagram and for readings without a time.
+
+So check a log's units before you load it, since you can't send it again:
+- **[`correct`](#correcting-a-sensor) can mend `flow` or `electricity` in a multiple of its unit,** such as kW (`times 1000`), L/s (`times 60`) or m³/h (`times 16.667`). That's only for the lines that were saved. A value outside the sensor's range is refused, as most are in L/h.
+- **Temperatures in °F or kelvin must be converted to °C before you send them.** `correct` can only add up to 20 degrees to a thermometer, in either direction.
+- **A dropped span can't be refilled.** A `drop` keeps what was sent, so the right value for the same second is a `conflict`, and one for any other second of the span is dropped too.
 
 ## Commands
 Connect to `--port` from the same machine, which needs no sign-in. A command is one line, and its reply ends with an empty line. A date is `2027-01-31`, `today` or `yesterday`, in Dutch time.

@@ -685,6 +685,20 @@ test "a log in kW is mended by a correction that came before it" {
   })
 }
 
+test "a log in °F can't be mended, and its dropped span can't be refilled" {
+  with_server(() => {
+    expect send("outdoor 41 {last_year}") == "ok 1"
+    for mend in ["add -36", "times 0.122"] {
+      expect ask("correct outdoor 2026-01-15 2026-01-15 {mend}").starts_with("error:")
+    }
+
+    expect ask("correct outdoor 2026-01-15 2026-01-15 drop") == "ok 1"
+    expect send("outdoor 5 {last_year}\noutdoor 5 {last_year + 1}")
+      == "ok 1 refused 1 line 1 conflict"
+    expect ask("report") == "There are no readings yet."
+  })
+}
+
 test "readings that a correction takes out of range count as never sent" {
   with_server(() => {
     expect ask("correct electricity 2026-01-15T01:00 2026-01-15 times 1000") == "ok 1"
