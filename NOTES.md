@@ -1,7 +1,7 @@
 # Notes
 
 ## Open questions
-- Should `compare DATE DATE` show two days whose weather differs? Its ticket sets no limit on that, but rule 4 and SPEC.md do, and milder weather alone raises the COP. So for now it refuses days whose mean outdoor temperatures are over 1 °C apart, which is `compare`'s limit. It does so even with no note between them, since a change may not have been noted.
+None.
 
 ## Rules that must always hold
 1. My efficiency counts only the seconds in which both heat and electricity were measured.
