@@ -176,12 +176,16 @@ Proved, from the saved readings and corrections to each day's totals (`State.sum
 - Heat follows the formula above. Heat and electricity are added up over the same seconds, which are the measured ones, and go to their second's mode.
 - A second of defrosting lowers the heat, overall and for the rooms, by the heat that it took back.
 - The totals, with those for starts and temperatures, depend only on the corrected readings and on the threshold. So it doesn't matter when or in what order readings and corrections were saved, or whether a correction was made and removed. Of two that conflict, though, only the first is saved.
+- The totals say that the outdoor temperature moved exactly when, by the corrected readings, it had two different values in their seconds.
 - The summary that's saved for each hour, to make reports fast, is never out of date.
 - There are never more needless restarts than starts.
 
 Proved, of what else goes by the corrected readings:
 - The search for where a report with no dates begins finds the hour of the first reading that counts.
 - `calibrate` counts a second of its span exactly when that second and the 600 before it are all standby with a flow above 0. It adds up both differences over those seconds.
+
+Proved, of `demand` and both forms of `compare`:
+- A day is fitted or paired only if its totals say that the outdoor temperature moved.
 
 Proved, of `compare` with no dates:
 - Paired days are at most 1 °C apart, each by its own mean over at least 90% of its time.
@@ -204,10 +208,11 @@ The rest is only tested:
 - Reading datagrams and commands, including which are valid, and wording the replies.
 - Which seconds make up a day, a period or a span, and that `calibrate` stops at the present.
 - What makes a start, and which are needless.
-- The way from the days' totals to a printed page, including adding up several days, the COPs, the fit, the verdict and the warning about a correction.
+- The way from the days' totals to a printed page, including adding up several days, the COPs, the fit, the verdict and the warnings about missed restarts and corrections.
 - That a picked day's column is the same beside any day, and the line about how the COP moved.
-- Which days are heating days, and that similar days do get paired and none twice.
+- The other rules for heating days, that a day which meets them all is used, and that similar days do get paired and none twice.
 - That a reading without a time gets the second in which it came, even while the disk stalls.
+- That an earlier release's summaries are made again.
 - That what's confirmed survives a crash, a power failure or a full disk.
 
-test/season.py checks the built server against the made-up house's true figures. It hasn't been tried on a real heat pump.
+test/season.py checks the built server against the made-up house's true figures, and test/stall.py holds up its disk, if strace is installed. The server hasn't been tried on a real heat pump.

@@ -25,7 +25,7 @@ pub spec fn measured_at(timeline: Timeline, second: Int) -> Measurement? {
   if fits(second) { timeline.measurement(second) } else { none }
 }
 
-spec fn outdoor_at(timeline: Timeline, second: Int) -> Hundredths? {
+pub spec fn outdoor_at(timeline: Timeline, second: Int) -> Hundredths? {
   opaque
   if fits(second) { timeline.value(:outdoor, second) } else { none }
 }
@@ -87,6 +87,13 @@ pub proof fn one_more_second(timeline: Timeline, from: Int, second: Int, thresho
   }
 }
 
+// Whether the outdoor temperature has this value in every second in which it's known.
+pub spec fn outdoor_stays_at(value: Hundredths, timeline: Timeline, from: Int, to: Int) -> Bool {
+  every second in from..to {
+    outdoor_at(timeline, second) is none or outdoor_at(timeline, second) == value
+  }
+}
+
 // The heat that defrosting took back, as an amount that's never negative.
 pub spec fn taken_back(timeline: Timeline, from: Int, to: Int, threshold: Threshold) -> Int {
   range_list(from, to).sum(second => share(:heat(:defrost), timeline, second, threshold).abs())
@@ -130,6 +137,8 @@ pub proof fn only_nearby_samples_matter(
     total(figure, a, from, to, threshold) == total(figure, b, from, to, threshold)
   }
 
+  claim every second in from..to { outdoor_at(a, second) == outdoor_at(b, second) }
+
   if from < to {
     last = to - 1
     only_nearby_samples_matter(a, b, from, last, threshold)
@@ -142,6 +151,8 @@ proof fn same_shares(a: Timeline, b: Timeline, second: Int, threshold: Threshold
   claim every figure: Figure {
     share(figure, a, second, threshold) == share(figure, b, second, threshold)
   }
+
+  claim outdoor_at(a, second) == outdoor_at(b, second)
 
   prove every at in second - restarts.history..=second {
     measured_at(a, at) == measured_at(b, at) and outdoor_at(a, at) == outdoor_at(b, at)
@@ -171,6 +182,8 @@ pub proof fn silence_is_unknown(timeline: Timeline, from: Int, to: Int, threshol
     total(figure, timeline, from, to, threshold)
       == if figure is :unknown_seconds { to - from } else { 0 }
   }
+
+  claim every second in from..to { outdoor_at(timeline, second) is none }
 
   if from < to {
     last = to - 1

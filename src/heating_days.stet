@@ -26,6 +26,9 @@ pub fn select(days: [Day], today: Date) -> List<HeatingDay> {
       and 10 * day.summary.outdoor.seconds >= 9 * day.summary.tally.counted()
   }
 
+  // No stuck thermometer's day gets through.
+  claim every day in result { day.summary.outdoor_course is :moving }
+
   days.filter(day => day.date < today and is_informative(day.summary)).map(day => {
     outdoor = day.summary.outdoor.mean() else panic("most of the day's weather is known")
     HeatingDay { date: day.date, outdoor, summary: day.summary }

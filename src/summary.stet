@@ -27,7 +27,16 @@ pub fn Average.mean(self) -> Int? {
 // What a temperature did over the seconds in which it was known.
 pub type Course = unknown | steady(Hundredths) | moving
 
+// Whether it never had any other value.
+pub spec fn Course.stays_at(self, value: Hundredths) -> Bool {
+  self is :unknown or self == :steady(value)
+}
+
 fn Course.join(self, other: Course) -> Course {
+  claim every value: Hundredths {
+    result.stays_at(value) == (@stays_at(value) and other.stays_at(value))
+  }
+
   if self is :unknown { return other }
   if other is :unknown or other == self { self } else { :moving }
 }
@@ -55,7 +64,7 @@ pub spec fn Summary.figure(self, figure: Figure) -> Int {
   }
 }
 
-// Whether every figure is the sum of these seconds' shares.
+// Whether every figure is the sum of these seconds' shares, and the weather's course is theirs.
 pub spec fn Summary.describes(
   self,
   timeline: Timeline,
@@ -66,11 +75,19 @@ pub spec fn Summary.describes(
   every figure: Figure {
     @figure(figure) == figures.total(figure, timeline, from, to, threshold)
   }
+    and every value: Hundredths {
+      @outdoor_course.stays_at(value) == figures.outdoor_stays_at(value, timeline, from, to)
+    }
 }
 
 pub fn Summary.add(edit self, other: Summary) {
   claim every figure: Figure {
     @figure(figure) == (old self).figure(figure) + other.figure(figure)
+  }
+
+  claim every value: Hundredths {
+    @outdoor_course.stays_at(value)
+      == ((old @outdoor_course).stays_at(value) and other.outdoor_course.stays_at(value))
   }
 
   @tally.add(other.tally)
@@ -115,6 +132,10 @@ pub fn summarize(timeline: Timeline, from: Int, to: Int, threshold: Threshold) -
       == figures.total(:radiator_seconds, timeline, from, second, threshold)
     invariant summary.radiators.sum
       == figures.total(:radiator_sum, timeline, from, second, threshold)
+    invariant every value: Hundredths {
+      summary.outdoor_course.stays_at(value)
+        == figures.outdoor_stays_at(value, timeline, from, second)
+    }
 
     proof figures.one_more_second(timeline, from, second, threshold)
     prove figures.measured_at(timeline, second) == timeline.measurement(second)

@@ -80,6 +80,11 @@ fn status(saved: Frozen<State>, now: Int) -> Text {
 }
 
 fn demand(saved: Frozen<State>, period: Period?, now: Int) -> Text {
+  // The fit is given no stuck thermometer's day.
+  claim before pages.heat_demand(given) {
+    every day in given { day.summary.outdoor_course is :moving }
+  }
+
   days = history.usable_days(saved, period, now)
   "{pages.heat_demand(days)}{correction_warnings(saved, days)}"
 }
@@ -89,6 +94,11 @@ fn compare(saved: Frozen<State>, now: Int) -> Text {
   claim before comparison.pairs_around(_, given, change) {
     given.has(change)
       and every date: Date { given.has(date) == (saved.notes.row(date) is not none) }
+  }
+
+  // It's given no stuck thermometer's day.
+  claim before comparison.pairs_around(given, _, _) {
+    every day in given { day.summary.outdoor_course is :moving }
   }
 
   changes = saved.notes.all().keys()
@@ -104,13 +114,16 @@ fn compare(saved: Frozen<State>, now: Int) -> Text {
 }
 
 fn compare_days(saved: Frozen<State>, one: Date, other: Date, now: Int) -> Text {
-  // A table has the two days that were named, in similar weather, and neither has a note.
+  // A table has the two days that were named, in similar weather that moved, and neither has a
+  // note.
   claim before pages.two_days(shown) {
     shown.before.date == min(one, other)
       and shown.after.date == max(one, other)
       and -100 <= shown.before.outdoor - shown.after.outdoor <= 100
       and shown.before.summary.outdoor.mean() == shown.before.outdoor
       and shown.after.summary.outdoor.mean() == shown.after.outdoor
+      and shown.before.summary.outdoor_course is :moving
+      and shown.after.summary.outdoor_course is :moving
       and saved.notes.row(one) is none
       and saved.notes.row(other) is none
   }

@@ -36,7 +36,7 @@ proof fn silence_is_fresh(
   to: Int,
   threshold: Threshold,
 ) {
-  require from <= to and silent.tally.counted() == to - from
+  require from <= to and silent.tally.counted() == to - from and silent.outdoor_course is :unknown
   require every figure: figures.Figure {
     silent.figure(figure) == if figure is :unknown_seconds { to - from } else { 0 }
   }
@@ -73,6 +73,11 @@ proof fn fresh_parts_join(
     and joined.tally.counted() == first.tally.counted() + second.tally.counted()
   require every figure: figures.Figure {
     joined.figure(figure) == first.figure(figure) + second.figure(figure)
+  }
+
+  require every value: Hundredths {
+    joined.outdoor_course.stays_at(value)
+      == (first.outdoor_course.stays_at(value) and second.outdoor_course.stays_at(value))
   }
 
   claim if is_fresh(first, readings, corrections, from, cut, threshold)
