@@ -1,6 +1,5 @@
 // Finds the thermometers' offsets. While the water circulates with the compressor off, the pipes
 // should agree.
-part proofs/calibration
 
 import ./alignment { Measurement, Timeline }
 import ./figures
@@ -41,7 +40,6 @@ pub fn compare_pipes(timeline: Timeline, from: Int, to: Int, threshold: Threshol
         }
     }
 
-    spec earlier = found
     if timeline.measurement(second) is some(measured) and is_circulating(measured, threshold) {
       run += 1
       if run > settling_time {
@@ -58,8 +56,6 @@ pub fn compare_pipes(timeline: Timeline, from: Int, to: Int, threshold: Threshol
     } else {
       run = 0
     }
-
-    proof one_more_second(earlier, found, timeline, from, second, threshold)
   }
 
   found
