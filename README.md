@@ -138,7 +138,9 @@ Every figure goes by the corrected readings, at once. After a long span is corre
 
 A correction can itself look like a gain. So if an `add` or a `times` has some but not all of the paired days' seconds, `compare` adds `Correction 1 covers only part of these days.` at the end, with or without dates. It can also bend a fit, so `demand` ends with the same warning, even after `No fit`, going by the heating days of the period that you asked for.
 
-A notebook from a release without `correct` opens with no corrections. Once you've made one, that release refuses the data, so copy the folder first if you may go back. The same goes for a release that doesn't notice a stuck outdoor thermometer, once this one has run. For its first minutes on such a notebook, reports are slower.
+A notebook from a release without `correct` opens with no corrections. Once you've made one, that release refuses the data, so copy the folder first if you may go back.
+
+A notebook from a release that doesn't notice a stuck outdoor thermometer opens too, and reports are slower for the first few minutes, while its hours are summarized again. That release then refuses the data, so copy the folder first here as well.
 
 ## What the figures mean
 Heat is flow × (supply − return) × 4.14 kJ for each litre and degree. The COP is heat delivered per unit of electricity, and the COP "for the rooms" covers everything but hot water, so the rooms bear all defrosting and standby. Each second gets the first of these that fits:
