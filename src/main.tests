@@ -1,16 +1,14 @@
 // These tests run the real main on a simulated network, disk and clock.
 import tasks
 import server/scenarios {
-  checkpoint, power_loss, send_sigterm, set_disk_fault, start, udp_connect_to, move_clock, wait,
-  write_bytes,
+  checkpoint, send_sigterm, set_disk_fault, start, udp_connect_to, move_clock, wait, write_bytes,
 }
 import ./house
+import ./scenes/client { after_table, ask, line_of, noon, restart, send, token }
+import ./scenes/steady_house { Values, january, one_am, three_am, two_am, weather }
 import ./sensors { Reading, Sensor }
 
 with scenarios
-
-const token = "a-token-for-the-tests"
-const noon = 1_800_010_800  // 2027-01-15 12:00 in the Netherlands
 
 // The scenario begins at `noon`.
 fn with_server(scenario: fn()) {
@@ -19,23 +17,6 @@ fn with_server(scenario: fn()) {
     move_clock(Duration.from_ms(noon * 1000 - checkpoint().at))
     scenario()
   })
-}
-
-// Sends readings with the right token. Returns the reply, which is empty if there wasn't one.
-fn send(lines: Str, board: Str = "board", timeout: Duration = 10s) -> Text {
-  udp_connect_to(board, 8091)
-  write_bytes(board, "{token} {lines}", timeout).bytes().utf8_lossy().trim_end()
-}
-
-// Returns the reply, which is empty if there wasn't one.
-fn ask(request: Str, connection: Str = "owner", timeout: Duration = 10s) -> Text {
-  write_bytes(connection, "{request}\n", timeout).bytes().utf8_lossy().trim_end()
-}
-
-// Returns the words that follow `label` on the first line that begins with it.
-fn line_of(reply: Str, label: Str) -> Text {
-  line = reply.lines().first_where(line => line.starts_with(label)) else return reply
-  line[label.size..].words().list().join(" ")
 }
 
 fn lines_for(start: Int, plan: [(house.Activity, Int)]) -> List<Text> {
@@ -90,8 +71,7 @@ test "the report is the same before and after its hours are settled, and after a
     wait(90s)
     expect ask("report today 2027-04-30") == morning_report
 
-    power_loss()
-    start([])
+    restart()
     expect ask("report today", "later") == morning_report
   })
 }
@@ -320,9 +300,7 @@ test "a repeated reading isn't confirmed while its first copy still waits for th
     }
 
     expect write_bytes("repeat", "", 30s).bytes() == "ok 1\n"
-    power_loss()
-    set_disk_fault(:ok)
-    start([])
+    restart()
     expect line_of(ask("status"), "flow").starts_with("12.00")
   })
 }
@@ -337,8 +315,7 @@ test "notes are listed by date, survive a power failure and aren't overwritten" 
     expect ask("forget 2020-03-01") == "ok"
     expect ask("forget 2020-03-01") == "error: 2020-03-01 has no note"
 
-    power_loss()
-    start([])
+    restart()
     expect ask("notes", "later") == "2020-01-01  down to 45\n2020-02-01  down to 40"
   })
 }
@@ -411,21 +388,8 @@ test "whatever character is in the token, a server that starts takes its reading
 
 // ## A meter that says 0 W
 
-const last_year = 1_768_435_200  // 2026-01-15 01:00 in the Netherlands
-
-// Sends two hours of the indoor sensors, a minute apart. By default, the water carries 4,140 W.
-fn send_two_hours(watts_in: fn(Int) -> Int?, flow_in: fn(Int) -> Int, return_pipe: Str = "35") {
-  var lines = List<Text>()
-  for minute in 0..120 {
-    at = last_year + 60 * minute
-    lines.push("flow {flow_in(minute)} {at}")
-    lines.push("supply_pipe 40 {at}")
-    lines.push("return_pipe {return_pipe} {at}")
-    lines.push("radiator_pipe 40 {at}")
-    if watts_in(minute) is some(watts) { lines.push("electricity {watts} {at}") }
-  }
-
-  expect send(lines.join("\n")) == "ok {lines.size}"
+fn stuck_from_two(at: Int) -> Values {
+  if at < two_am { Values {} } else { Values { electricity: 0.0 } }
 }
 
 const stuck_report: Str = """
@@ -444,7 +408,7 @@ const stuck_report: Str = """
 
 test "a meter that sticks at 0 W counts for three minutes, and still shows in the status" {
   with_server(() => {
-    send_two_hours(minute => if minute < 60 { 1380 } else { 0 }, _ => 12)
+    steady_house.send(one_am, three_am, at => stuck_from_two(at))
     expect ask("report 2026-01-15") == stuck_report
     expect line_of(ask("status"), "electricity") == "0.00 W 2026-01-15 02:59:00 silent"
   })
@@ -452,25 +416,33 @@ test "a meter that sticks at 0 W counts for three minutes, and still shows in th
 
 test "0 W is believed while the water carries under 1,000 W" {
   with_server(() => {
-    send_two_hours(_ => 0, _ => 10, return_pipe: "38.56")
+    steady_house.send(one_am, three_am, _ => Values {
+      flow: 10.0,
+      return_pipe: 38.56,
+      electricity: 0.0,
+    })
+
     expect line_of(ask("report 2026-01-15"), "standby") == "2.0 2.00 0.00"
   })
 }
 
 test "0 W isn't believed while the water carries 1,000 W, in either direction" {
-  return_pipe: Str = each("38.55", "41.45")
+  return_pipe = each(38.55, 41.45)
   with_server(() => {
-    send_two_hours(_ => 0, _ => 10, return_pipe)
+    steady_house.send(one_am, three_am, _ => Values { flow: 10.0, return_pipe, electricity: 0.0 })
     expect line_of(ask("report 2026-01-15"), "unknown") == "24.0"
   })
 }
 
 test "a meter that really shows 0 W at rest is believed" {
   with_server(() => {
-    send_two_hours(
-      minute => if minute % 15 < 10 { 1380 } else { 0 },
-      minute => if minute % 15 < 12 { 12 } else { 0 },
-    )
+    steady_house.send(one_am, three_am, at => {
+      minute = (at - one_am) / 60 % 15
+      Values {
+        flow: if minute < 12 { 12.0 } else { 0.0 },
+        electricity: if minute < 10 { 1380.0 } else { 0.0 },
+      }
+    })
 
     report = ask("report 2026-01-15")
     expect line_of(report, "Starts:") == "7, of which 7 needless"
@@ -479,17 +451,17 @@ test "a meter that really shows 0 W at rest is believed" {
 }
 
 test "a late reading above 0 W has a later zero believed, in an hour that was settled" {
+  late = two_am - 60
   with_server(() => {
-    send_two_hours(
-      minute => if minute < 59 { 1380 } else if minute > 59 { 0 } else { none },
-      _ => 12,
-    )
+    steady_house.send(one_am, three_am, at => {
+      if at == late { Values { electricity: none } } else { stuck_from_two(at) }
+    })
+
     expect line_of(ask("report 2026-01-15"), "COP:").starts_with("3.10 overall")
 
     wait(3m)
-    power_loss()
-    start([])
-    expect send("electricity 1380 {last_year + 3540}", "meter") == "ok 1"
+    restart()
+    expect send("electricity 1380 {late}", "meter") == "ok 1"
     expect ask("report 2026-01-15", "later") == stuck_report
   })
 }
@@ -498,13 +470,12 @@ test "a late reading above 0 W has a later zero believed, in an hour that was se
 
 test "a different value for a second is refused, also after a restart, and the same one isn't" {
   with_server(() => {
-    expect send("electricity 1.38 {last_year}") == "ok 1"
-    expect send("electricity 1380 {last_year}") == "ok 0 refused 1 line 1 conflict"
+    expect send("electricity 1.38 {one_am}") == "ok 1"
+    expect send("electricity 1380 {one_am}") == "ok 0 refused 1 line 1 conflict"
 
-    power_loss()
-    start([])
-    expect send("electricity 1380 {last_year}") == "ok 0 refused 1 line 1 conflict"
-    expect send("electricity 1.381 {last_year}") == "ok 1"
+    restart()
+    expect send("electricity 1380 {one_am}") == "ok 0 refused 1 line 1 conflict"
+    expect send("electricity 1.381 {one_am}") == "ok 1"
     expect line_of(ask("status"), "electricity").starts_with("1.38 W")
   })
 }
@@ -556,7 +527,7 @@ test "a reply counts just the lines whose value is the one that's kept" (
         }
       }
 
-      sent = lines.map(((sensor, offset, value)) => "{sensor.name} {value} {last_year + offset}")
+      sent = lines.map(((sensor, offset, value)) => "{sensor.name} {value} {one_am + offset}")
       ending = refused.first().map(first => " refused {refused.size} {first}") else ""
       expect send(sent.join("\n")) == "ok {lines.size - refused.size}{ending}"
     }
@@ -590,11 +561,6 @@ test "whatever fails, the value that's confirmed for a second is the one that's 
 }
 
 // ## Corrections
-
-fn restart() {
-  power_loss()
-  start([])
-}
 
 test "corrections are numbered, listed, and refused if they overlap or are wrong" {
   with_server(() => {
@@ -630,7 +596,7 @@ test "corrections are numbered, listed, and refused if they overlap or are wrong
 test "a thermometer's offset is corrected at once and for good, and can be undone" {
   correction: Str = "correct return_pipe 2026-01-15 onward add -0.5"
   with_server(() => {
-    send_two_hours(_ => 1380, _ => 12, return_pipe: "35.5")
+    steady_house.send(one_am, three_am, _ => Values { return_pipe: 35.5 })
     as_sent = ask("report 2026-01-15")
     expect line_of(as_sent, "COP:").starts_with("2.70 overall")
 
@@ -654,31 +620,14 @@ test "a thermometer's offset is corrected at once and for good, and can be undon
   })
 }
 
-// Sends two hours of the indoor sensors, a minute apart. The meter has a value for each hour.
-fn send_steady(
-  flow: Str = "12",
-  supply_pipe: Str = "40",
-  return_pipe: Str = "35",
-  radiator_pipe: Str = "40",
-  watts: [Str; 2] = ["1380", "1380"],
-) {
-  var lines = List<Text>()
-  for minute in 0..120 {
-    at = last_year + 60 * minute
-    lines.push("flow {flow} {at}")
-    lines.push("supply_pipe {supply_pipe} {at}")
-    lines.push("return_pipe {return_pipe} {at}")
-    lines.push("radiator_pipe {radiator_pipe} {at}")
-    lines.push("electricity {watts[minute / 60]} {at}")
-  }
-
-  expect send(lines.join("\n")) == "ok {lines.size}"
+fn in_kw_until_two(at: Int) -> Values {
+  if at < two_am { Values { electricity: 1.38 } } else { Values {} }
 }
 
 test "a log in kW is mended by a correction that came before it" {
   with_server(() => {
     expect ask("correct electricity 2026-01-15T01:00 2026-01-15T02:00 times 1000") == "ok 1"
-    send_steady(watts: ["1.38", "1380"])
+    steady_house.send(one_am, three_am, at => in_kw_until_two(at))
     report = ask("report 2026-01-15")
     expect line_of(report, "all measured") == "2.0 8.35 2.78"
     expect line_of(report, "Starts:") == "0, of which 0 needless"
@@ -687,14 +636,13 @@ test "a log in kW is mended by a correction that came before it" {
 
 test "a log in °F can't be mended, and its dropped span can't be refilled" {
   with_server(() => {
-    expect send("outdoor 41 {last_year}") == "ok 1"
+    expect send("outdoor 41 {one_am}") == "ok 1"
     for mend in ["add -36", "times 0.122"] {
       expect ask("correct outdoor 2026-01-15 2026-01-15 {mend}").starts_with("error:")
     }
 
     expect ask("correct outdoor 2026-01-15 2026-01-15 drop") == "ok 1"
-    expect send("outdoor 5 {last_year}\noutdoor 5 {last_year + 1}")
-      == "ok 1 refused 1 line 1 conflict"
+    expect send("outdoor 5 {one_am}\noutdoor 5 {one_am + 1}") == "ok 1 refused 1 line 1 conflict"
     expect ask("report") == "There are no readings yet."
   })
 }
@@ -702,14 +650,14 @@ test "a log in °F can't be mended, and its dropped span can't be refilled" {
 test "readings that a correction takes out of range count as never sent" {
   with_server(() => {
     expect ask("correct electricity 2026-01-15T01:00 2026-01-15 times 1000") == "ok 1"
-    send_steady(watts: ["1.38", "1380"])
+    steady_house.send(one_am, three_am, at => in_kw_until_two(at))
     expect line_of(ask("report 2026-01-15"), "all measured") == "1.0 4.21 1.40"
   })
 }
 
 test "a dropped reading above 0 W no longer has a later zero believed" {
   with_server(() => {
-    send_steady(watts: ["1380", "0"])
+    steady_house.send(one_am, three_am, at => stuck_from_two(at))
     wait(3m)
     expect line_of(ask("report 2026-01-15"), "COP:").starts_with("3.15 overall")
     expect ask("correct electricity 2026-01-15T01:59 2026-01-15T02:00 drop") == "ok 1"
@@ -719,7 +667,7 @@ test "a dropped reading above 0 W no longer has a later zero believed" {
 
 test "a corrected pipe turns hot water into room heating" {
   with_server(() => {
-    send_steady(radiator_pipe: "36")
+    steady_house.send(one_am, three_am, _ => Values { radiator_pipe: 36.0 })
     expect line_of(ask("report 2026-01-15"), "hot water") == "2.0 8.35 2.78"
     expect ask("correct radiator_pipe 2026-01-15T02:00 onward add 1") == "ok 1"
     report = ask("report 2026-01-15")
@@ -731,7 +679,7 @@ test "a corrected pipe turns hot water into room heating" {
 
 test "a corrected flow is rounded before its heat is worked out" {
   with_server(() => {
-    send_steady(flow: "12.35")
+    steady_house.send(one_am, three_am, _ => Values { flow: 12.35 })
     expect line_of(ask("report 2026-01-15"), "all measured") == "2.0 8.59 2.78"
     expect ask("correct flow 2026-01-15 2026-01-15 times 0.9") == "ok 1"
     expect line_of(ask("report 2026-01-15"), "all measured") == "2.0 7.74 2.78"
@@ -740,7 +688,7 @@ test "a corrected flow is rounded before its heat is worked out" {
 
 test "a dropped reading doesn't start the notebook, and still shows in the status" {
   with_server(() => {
-    expect send("flow 1 {last_year}") == "ok 1"
+    expect send("flow 1 {one_am}") == "ok 1"
     expect ask("correct flow 2026-01-15 2026-01-15 drop") == "ok 1"
     expect ask(each("report", "days")) == "There are no readings yet."
     expect line_of(ask("status"), "flow").starts_with("1.00")
@@ -806,37 +754,19 @@ test "a repeated correction isn't confirmed while its first copy still waits for
     }
 
     expect write_bytes("repeat", "", 30s).bytes() == "ok 1\n\n"
-    power_loss()
-    set_disk_fault(:ok)
-    start([])
+    restart()
     expect ask("corrections") == "1 flow 2027-01-15T00:00 onward drop"
   })
-}
-
-const new_year = last_year - 3600 - 14 * 86_400  // 2026-01-01 00:00 in the Netherlands
-
-// It's half a degree under the mean before noon, and half a degree over it from noon.
-fn weather(at: Int, mean: F64 = 5.0) -> F64 {
-  if (at - new_year) % 86_400 < 12 * 3600 { mean - 0.5 } else { mean + 0.5 }
-}
-
-// Sends 2026-01-01 to 2026-01-11, in which the return reads half a degree high.
-fn send_eleven_days() {
-  for from in new_year..new_year + 11 * 86_400 by 6 * 3600 {
-    var lines = List<Text>()
-    for at in from..from + 6 * 3600 by 60 {
-      lines.push("flow 12 {at}\nsupply_pipe 40 {at}\nreturn_pipe 35.5 {at}")
-      lines.push("radiator_pipe 40 {at}\nelectricity 1380 {at}\noutdoor {weather(at)} {at}")
-    }
-
-    expect send(lines.join("\n")) == "ok 2160"
-  }
 }
 
 test "a comparison says which corrections cover only part of its days" {
   set_time_limit(120s)
   with_server(() => {
-    send_eleven_days()
+    steady_house.send(january(1), january(12), at => Values {
+      return_pipe: 35.5,
+      outdoor: weather(at),
+    })
+
     expect ask("note 2026-01-06 nothing") == "ok"
     expect ask("correct return_pipe 2026-01-07 onward add -0.5") == "ok 1"
     partial = ask("compare")
@@ -909,9 +839,16 @@ test "every reply that sets days against each other warns of a correction that h
 
 const no_circulation: Str = "The water didn't circulate in standby for over ten minutes."
 
+const circulating: Values = Values {
+  supply_pipe: 25.0,
+  return_pipe: 25.5,
+  radiator_pipe: 24.75,
+  electricity: 40.0,
+}
+
 test "calibrate shows how far the pipes disagree, after any corrections" {
   with_server(() => {
-    send_steady(supply_pipe: "25", return_pipe: "25.5", radiator_pipe: "24.75", watts: ["40", "40"])
+    steady_house.send(one_am, three_am, _ => circulating)
     expect ask("calibrate 2026-01-15T01:00 2026-01-15T01:30") == """
       Seconds counted: 1200
       return_pipe minus supply_pipe: 0.50 °C
@@ -949,27 +886,25 @@ test "help lists the commands for correcting a sensor" {
 
 // ## Two days that the owner picks
 
-// Sends 2026-01-01 to 2026-01-07, in which the radiators were turned down twice.
-fn send_two_steps() {
-  for day in 1..=7 {
-    midnight = last_year - 3600 + (day - 15) * 86_400
-    (supply, watts) = match day {
-      1 | 2 => (50, 1656)
-      3 | 4 => (45, 1500)
-      else => (40, 1380)
+// Fills the notebook with a week in which the radiators were turned down twice.
+fn turn_down_twice() {
+  steady_house.send(january(1), january(8), at => {
+    (supply, watts) = if at < january(3) {
+      (50.0, 1656.0)
+    } else if at < january(5) {
+      (45.0, 1500.0)
+    } else {
+      (40.0, 1380.0)
     }
 
-    for from in midnight..midnight + 86_400 by 6 * 3600 {
-      var lines = List<Text>()
-      for at in from..from + 6 * 3600 by 60 {
-        lines.push("flow 12 {at}\nsupply_pipe {supply} {at}\nreturn_pipe {supply - 5} {at}")
-        lines.push("radiator_pipe {supply} {at}\nelectricity {watts} {at}")
-        lines.push("outdoor {weather(at)} {at}")
-      }
-
-      expect send(lines.join("\n")) == "ok 2160"
+    Values {
+      supply_pipe: supply,
+      return_pipe: supply - 5.0,
+      radiator_pipe: supply,
+      electricity: watts,
+      outdoor: weather(at),
     }
-  }
+  })
 
   expect ask("note 2026-01-03 down to 45") == "ok"
   expect ask("note 2026-01-05 down to 40") == "ok"
@@ -991,7 +926,7 @@ const both_steps: Str = """
 test "two picked days are compared in either order, with or without notes between them" {
   set_time_limit(120s)
   with_server(() => {
-    send_two_steps()
+    turn_down_twice()
     commands = [across_both, "compare 2026-01-06 2026-01-02"]
     for command in commands { expect ask(command) == both_steps }
     for date in ["2026-01-03", "2026-01-05"] { expect ask("forget {date}") == "ok" }
@@ -1002,16 +937,16 @@ test "two picked days are compared in either order, with or without notes betwee
 test "picked days go by the corrections, and warn of one that covers only part of them" {
   set_time_limit(120s)
   with_server(() => {
-    send_two_steps()
+    turn_down_twice()
     as_sent = ask("compare 2026-01-06 2026-01-07")
     expect line_of(as_sent, "COP for the rooms") == "3.00 3.00"
-    expect as_sent.lines()[7..] == ["The COP stayed the same."]
+    expect after_table(as_sent) == ["The COP stayed the same."]
 
     expect ask("correct electricity 2026-01-07 onward times 1.1") == "ok 1"
     as_corrected = ask("compare 2026-01-06 2026-01-07")
     expect line_of(as_corrected, "electricity kWh a day") == "33.12 36.43"
     expect line_of(as_corrected, "COP for the rooms") == "3.00 2.73"
-    expect as_corrected.lines()[7..]
+    expect after_table(as_corrected)
       == ["The COP fell by 0.27.", "Correction 1 covers only part of these days."]
     expect ask(across_both) == both_steps
 
@@ -1025,7 +960,7 @@ test "picked days go by the corrections, and warn of one that covers only part o
 test "a picked day is scaled up for unknown time, as long as it's a heating day" {
   set_time_limit(120s)
   with_server(() => {
-    send_two_steps()
+    turn_down_twice()
     expect ask("correct flow 2026-01-06T00:00 2026-01-06T02:00 drop") == "ok 1"
     expect ask(across_both)
       == "{both_steps}\nRestarts may be missed: 0.0 and 2.0 hours a day are unknown."
@@ -1048,7 +983,7 @@ test "days that can't be compared get an error that says why, and the connection
   ]
 
   with_server(() => {
-    send_two_steps()
+    turn_down_twice()
     for (dates, reason) in refused {
       reply = write_bytes("owner", "compare {dates}\n", 10s)
       expect reply.bytes() == "error: {reason}\n\n" and not reply.is_closed()
@@ -1061,7 +996,7 @@ test "days that can't be compared get an error that says why, and the connection
 test "with no dates, each step is still compared alone" {
   set_time_limit(120s)
   with_server(() => {
-    send_two_steps()
+    turn_down_twice()
     reply = ask("compare")
     sections = reply.split_text("\n== ").list()
     expect sections.map(section => line_of(section, "COP for the rooms"))
@@ -1100,7 +1035,7 @@ test "today can't be picked until it's over" {
     expect ask("forget today") == "ok"
 
     move_clock(1h)
-    expect ask("compare yesterday 2027-01-14").lines()[7..] == [
+    expect after_table(ask("compare yesterday 2027-01-14")) == [
       "The COP stayed the same.",
       "Restarts may be missed: 1.0 and 1.0 hours a day are unknown.",
     ]
@@ -1129,43 +1064,10 @@ test "help shows how to compare two days" {
 
 // ## Thirteen days, with a note on the seventh
 
-const eighth = new_year + 7 * 86_400
-
-fn usual(sensor: Sensor, at: Int) -> F64 {
-  match sensor {
-    :flow => 12.0
-    :supply_pipe | :radiator_pipe => 40.0
-    :return_pipe => 35.0
-    :electricity => 1380.0
-    :outdoor => weather(at)
-  }
-}
-
-// Sends 2026-01-01 to 2026-01-13. A sensor sends nothing when its value is none.
-fn send_thirteen_days(value_of: fn(Sensor, Int) -> F64?, seconds_apart: Int = 60) {
-  datagram_span = 360 * seconds_apart
-  for from in new_year..new_year + 13 * 86_400 by datagram_span {
-    var lines = List<Text>()
-    for at in from..from + datagram_span by seconds_apart {
-      for sensor in Sensor.all {
-        if value_of(sensor, at) is some(value) { lines.push("{sensor.name} {value} {at}") }
-      }
-    }
-
-    expect send(lines.join("\n")) == "ok {lines.size}"
-  }
-
-  expect ask("note 2026-01-07 nothing") == "ok"
-}
-
-// The thermometer sticks as the weather turns milder.
-fn with_stuck_thermometer(sensor: Sensor, at: Int) -> F64 {
-  match sensor {
-    :return_pipe if at >= eighth => 36.0
-    :electricity if at >= eighth => 946.0
-    :outdoor if at >= eighth => 5.0
-    else => usual(sensor, at)
-  }
+// The thermometer sticks on the eighth, as the weather turns milder.
+fn with_stuck_thermometer(at: Int) -> Values {
+  if at < january(8) { return Values { outdoor: weather(at) } }
+  Values { return_pipe: 36.0, electricity: 946.0, outdoor: 5.0 }
 }
 
 fn expect_stuck_days_left_out() {
@@ -1182,7 +1084,8 @@ fn expect_stuck_days_left_out() {
 test "a day whose outdoor temperature never moves isn't paired or fitted, and is still reported" {
   set_time_limit(120s)
   with_server(() => {
-    send_thirteen_days((sensor, at) => with_stuck_thermometer(sensor, at))
+    steady_house.send(january(1), january(14), at => with_stuck_thermometer(at))
+    expect ask("note 2026-01-07 nothing") == "ok"
     expect_stuck_days_left_out()
 
     wait(3m)
@@ -1200,23 +1103,21 @@ test "a day whose outdoor temperature never moves isn't paired or fitted, and is
 
 // The compressor rests for each hour's last five minutes. From the eighth, the flow meter is silent
 // then.
-fn with_silent_rests(sensor: Sensor, at: Int) -> F64? {
-  is_resting = at % 3600 >= 55 * 60
-  match sensor {
-    :flow if is_resting => if at < eighth { 0.0 } else { none }
-    :electricity if is_resting => 15.0
-    else => usual(sensor, at)
-  }
+fn with_silent_rests(at: Int) -> Values {
+  if at % 3600 < 55 * 60 { return Values { outdoor: weather(at) } }
+  flow: F64? = if at < january(8) { 0.0 } else { none }
+  Values { flow, electricity: 15.0, outdoor: weather(at) }
 }
 
 test "a comparison says that a sensor that's silent at rest may hide restarts" {
   set_time_limit(240s)
   with_server(() => {
-    send_thirteen_days((sensor, at) => with_silent_rests(sensor, at), seconds_apart: 20)
+    steady_house.send(january(1), january(14), at => with_silent_rests(at), seconds_apart: 20)
+    expect ask("note 2026-01-07 nothing") == "ok"
     reply = ask("compare", timeout: 1m)  // The simulated disk is slow to read this much.
     expect line_of(reply, "needless restarts a day") == "23.8 0.2"
     expect line_of(reply, "COP for the rooms") == "3.00 3.09"
-    expect reply.lines()[8..] == [
+    expect after_table(reply) == [
       "It helped. The COP rose in 6 pairs, and fell in 0.",
       "Restarts may be missed: 0.0 and 1.3 hours a day are unknown.",
     ]
@@ -1228,38 +1129,36 @@ test "it says so from 1,800 unknown seconds a day, and before any warning about 
   picked: Str = "compare 2026-01-02 2026-01-10"
   missed: Str = "Restarts may be missed: 0.0 and 0.5 hours a day are unknown."
   with_server(() => {
-    send_thirteen_days((sensor, at) => usual(sensor, at))
+    steady_house.send(january(1), january(14), at => Values { outdoor: weather(at) })
+    expect ask("note 2026-01-07 nothing") == "ok"
     expect ask("correct flow 2026-01-10T00:00 2026-01-10T00:30 drop") == "ok 1"
-    expect ask(picked).lines()[7..] == ["The COP stayed the same."]
+    expect after_table(ask(picked)) == ["The COP stayed the same."]
 
     expect ask("correct flow 2026-01-10T00:30 2026-01-10T00:31 drop") == "ok 2"
-    expect ask(picked).lines()[7..] == ["The COP stayed the same.", missed]
+    expect after_table(ask(picked)) == ["The COP stayed the same.", missed]
     all_days = ask("compare")
     expect all_days.contains("\n6 pairs of similar days ") and not all_days.contains("Restarts")
 
     expect ask("correct electricity 2026-01-10 onward times 1.1") == "ok 3"
-    expect ask(picked).lines()[7..]
+    expect after_table(ask(picked))
       == ["The COP fell by 0.27.", missed, "Correction 3 covers only part of these days."]
   })
 }
 
 // Each day is a degree colder than the one before, and takes 207 W more.
-fn growing_colder(sensor: Sensor, at: Int) -> F64 {
-  days = F64((at - new_year) / 86_400)
-  match sensor {
-    :outdoor => weather(at, 10.0 - days)
-    :return_pipe => 38.5 - 0.25 * days
-    else => usual(sensor, at)
-  }
+fn growing_colder(at: Int) -> Values {
+  days = F64((at - january(1)) / 86_400)
+  Values { return_pipe: 38.5 - 0.25 * days, outdoor: weather(at, 10.0 - days) }
 }
 
 // Returns the heat loss in watts for each degree, the need in kW, and the lines after the fit.
 fn fit_of(command: Str) -> (Text, Text, Text) {
   reply = ask(command)
+  lines_of_fit = 5
   (
     line_of(reply, "Heat loss:").cut(' ').0,
     line_of(reply, "Needed at -10 °C:").cut(' ').0,
-    reply.lines()[5..].join("\n"),
+    reply.lines()[lines_of_fit..].join("\n"),
   )
 }
 
@@ -1267,7 +1166,8 @@ test "demand says which corrections cover only part of its days, even if there's
   set_time_limit(120s)
   warning: Str = "Correction 1 covers only part of these days."
   with_server(() => {
-    send_thirteen_days((sensor, at) => growing_colder(sensor, at))
+    steady_house.send(january(1), january(14), at => growing_colder(at))
+    expect ask("note 2026-01-07 nothing") == "ok"
     expect fit_of("demand") == ("207", "5.4", "")
 
     expect ask("correct return_pipe 2026-01-07 onward add -0.5") == "ok 1"

@@ -45,6 +45,11 @@ def numbers(reply, label):
     return [float(number) for number in re.findall(r"-?\d+(?:\.\d+)?", line[len(label):])]
 
 
+def after_table(reply):
+    """Returns the lines that follow a table of two days, which has a heading and six rows."""
+    return reply.splitlines()[7:]
+
+
 def check_near(what, found, true, margin):
     assert abs(found - true) <= margin, f"{what} is {found}, and should be {true:.2f} ± {margin:.2f}"
 
@@ -134,7 +139,7 @@ with server() as process:
     assert page("correct radiator_pipe 2024-01-15 2024-01-16 add 5.5") == "ok 5"
     densest = page("compare 2024-01-15 2024-01-16")
     assert numbers(densest, "COP for the rooms") == [4.14, 4.55]
-    assert densest.splitlines()[7:] == [
+    assert after_table(densest) == [
         "The COP rose by 0.41.",
         "Correction 2 covers only part of these days.",
     ]
