@@ -54,3 +54,10 @@ pub const three_am = two_am + 3600
 pub fn weather(at: Int, mean: F64 = 5.0) -> F64 {
   if (at - january(1)) % 86_400 < 12 * 3600 { mean - 0.5 } else { mean + 0.5 }
 }
+
+// ## Faults
+
+// The meter sticks at 0 W.
+pub fn stuck_from_two(at: Int) -> Values {
+  if at < two_am { Values {} } else { Values { electricity: 0.0 } }
+}
