@@ -1,6 +1,9 @@
 // A scene runs the real main on a simulated network, disk and clock. Those here are about starting,
 // stopping and the owner's connection, and scenes/ has the others, in a file for each subject.
-import server/scenarios { checkpoint, move_clock, send_sigterm, start, udp_connect_to, write_bytes }
+import server/scenarios {
+  checkpoint, listen_at, move_clock, send_sigterm, start, udp_connect_to, udp_listen_at,
+  write_bytes,
+}
 import ./scenes/client { ask, noon, token }
 
 with scenarios
@@ -45,6 +48,18 @@ test "whatever character is in the token, a server that starts takes its reading
       expect has_started != since.exit_codes().has(2)
       if character is '!'..='~' { expect has_started }
     }
+  })
+}
+
+test "the server doesn't start if another program has one of its ports" {
+  with_server(() => {
+    send_sigterm()
+    if each(true, false) { udp_listen_at("rival", 8091) } else { listen_at("rival", 8090) }
+    since = checkpoint()
+    start([])
+    expect not since.output().contains("ready")
+    expect since.was_logged("the address is already in use")
+    expect since.exit_codes() == [1]
   })
 }
 

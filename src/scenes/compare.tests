@@ -4,7 +4,7 @@ import server/scenarios { move_clock, write_bytes }
 import /src/main { with_server }
 import ./client { after_table, ask, line_of }
 import ./planned_house { send_day, winter_day }
-import ./steady_house { Values, january, weather }
+import ./steady_house { Values, flickering_weather, january, weather }
 
 with scenarios
 
@@ -123,6 +123,37 @@ test "two picked days are compared in either order, with or without notes betwee
     for command in commands { expect ask(command) == both_steps }
     for date in ["2026-01-03", "2026-01-05"] { expect ask("forget {date}") == "ok" }
     for command in commands { expect ask(command) == both_steps }
+  })
+}
+
+test "the days on which the clocks change are compared with their own 23 and 25 hours" {
+  set_time_limit(120s)
+  (spring, autumn) = (1_774_738_800, 1_792_879_200)  // the midnights at which they begin
+  with_server(() => {
+    for (from, hours) in [(spring, 23), (autumn, 25)] {
+      steady_house.send(from, from + hours * 3600, at => Values { outdoor: flickering_weather(at) })
+    }
+
+    reply = ask("compare 2026-03-29 2026-10-25")
+    expect line_of(reply, "heat kWh a day") == "95.22 103.50"
+    expect line_of(reply, "electricity kWh a day") == "31.74 34.50"
+    expect line_of(reply, "COP for the rooms") == "3.00 3.00"
+    expect after_table(reply) == ["The COP stayed the same."]
+  })
+}
+
+test "a correction can make a stuck thermometer's days move, and 5.25 °C is shown as 5.3" {
+  set_time_limit(120s)
+  command: Str = "compare 2026-01-01 2026-01-02"
+  with_server(() => {
+    steady_house.send(january(1), january(3), _ => Values { outdoor: 5.0 })
+    expect ask(command) == "error: 2026-01-01 isn't a heating day"
+
+    expect ask("correct outdoor 2026-01-01T12:00 2026-01-02T12:00 add 0.5") == "ok 1"
+    reply = ask(command)
+    expect line_of(reply, "outdoors °C") == "5.3 5.3"
+    expect after_table(reply)
+      == ["The COP stayed the same.", "Correction 1 covers only part of these days."]
   })
 }
 
@@ -278,6 +309,17 @@ test "it says so from 1,800 unknown seconds a day, and before any warning about 
     expect ask("correct electricity 2026-01-10 onward times 1.1") == "ok 3"
     expect after_table(ask(picked))
       == ["The COP fell by 0.27.", missed, "Correction 3 covers only part of these days."]
+  })
+}
+
+test "it has the earlier day's unknown time first, and rounds 0.75 and 0.25 hours up" {
+  set_time_limit(120s)
+  with_server(() => {
+    steady_house.send(january(1), january(3), at => Values { outdoor: flickering_weather(at) })
+    expect ask("correct flow 2026-01-01T06:00 2026-01-01T06:46 drop") == "ok 1"
+    expect ask("correct flow 2026-01-02T06:00 2026-01-02T06:16 drop") == "ok 2"
+    expect ask("compare 2026-01-02 2026-01-01")
+      .ends_with("\nRestarts may be missed: 0.8 and 0.3 hours a day are unknown.")
   })
 }
 

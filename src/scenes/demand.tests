@@ -3,13 +3,27 @@ import server/scenarios { move_clock }
 import /src/main { with_server }
 import ./client { ask, line_of }
 import ./planned_house { send_day }
-import ./steady_house { Values, january, weather }
+import ./steady_house { Values, flickering_weather, january, weather }
 
 with scenarios
 
 test "there's no fit without heating days" {
   with_server(() => {
     expect ask("demand") == "No fit yet: it takes 5 heating days, and has 0."
+  })
+}
+
+test "there's no fit if the weather was all alike, or the colder days took no more heat" {
+  set_time_limit(120s)
+  with_server(() => {
+    steady_house.send(january(1), january(6), at => Values { outdoor: flickering_weather(at) })
+    expect ask("demand") == "No fit yet: it takes days that are 3 °C apart outdoors."
+
+    expect ask("correct outdoor 2026-01-05 2026-01-05 add -3") == "ok 1"
+    expect ask("demand") == """
+      No fit: the colder days didn't take more heat.
+      Correction 1 covers only part of these days.
+      """
   })
 }
 

@@ -1,10 +1,10 @@
 // `report`, `days` and `threshold`.
 import tasks
-import server/scenarios { checkpoint, wait }
+import server/scenarios { checkpoint, kill, start, wait }
 import /src/main { with_server }
 import ./client { ask, line_of, noon, restart, send }
 import ./planned_house { lines_for, morning, morning_report, send_day, winter_day }
-import ./steady_house { Values, one_am, stuck_from_two, three_am, two_am }
+import ./steady_house { Values, flickering_weather, one_am, stuck_from_two, three_am, two_am }
 
 with scenarios
 
@@ -96,6 +96,46 @@ test "a new threshold changes the past, and shows in the status" {
     expect ask("threshold 1200") == "ok"
     expect line_of(ask("report"), "room heating") == "0.0 0.00 0.00"
     expect ask("status").ends_with("The compressor counts as running from 1200 W.")
+  })
+}
+
+test "a pause counts only if the threshold is above what's drawn at rest, also after a kill" {
+  with_server(() => {
+    steady_house.send(one_am, three_am, at => {
+      running = Values { outdoor: flickering_weather(at) }
+      is_resting = (at - one_am) / 60 % 20 >= 10
+      if is_resting { Values { ..running, flow: 0.0, electricity: 210.0 } } else { running }
+    })
+
+    expect ask("threshold 210") == "ok"
+    expect line_of(ask("report 2026-01-15"), "Starts:") == "0, of which 0 needless"
+
+    expect ask("threshold 211") == "ok"
+    report = ask("report 2026-01-15")
+    expect line_of(report, "Starts:") == "5, of which 5 needless"
+    expect line_of(report, "standby").starts_with("1.0 ")
+
+    kill()
+    start([])
+    expect ask("report 2026-01-15", "later") == report
+    expect ask("status", "later").ends_with("\nThe compressor counts as running from 211 W.")
+  })
+}
+
+// ## Restarts
+
+test "the restart into a defrost is needless only if the defrost takes under 90 seconds" {
+  (defrost_seconds, needless) = each((89, 1), (90, 0))
+  pause = one_am + 20 * 60
+  defrost = pause + 30
+  with_server(() => {
+    steady_house.send(one_am, two_am, seconds_apart: 1, at => Values {
+      return_pipe: if defrost <= at < defrost + defrost_seconds { 45.0 } else { 35.0 },
+      electricity: if pause <= at < defrost { 15.0 } else { 1380.0 },
+      outdoor: flickering_weather(at),
+    })
+
+    expect line_of(ask("report 2026-01-15"), "Starts:") == "1, of which {needless} needless"
   })
 }
 

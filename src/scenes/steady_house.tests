@@ -55,6 +55,11 @@ pub fn weather(at: Int, mean: F64 = 5.0) -> F64 {
   if (at - january(1)) % 86_400 < 12 * 3600 { mean - 0.5 } else { mean + 0.5 }
 }
 
+// It's 4.5 °C in even minutes, and 5.5 °C in odd ones.
+pub fn flickering_weather(at: Int) -> F64 {
+  if at / 60 % 2 == 0 { 4.5 } else { 5.5 }
+}
+
 // ## Faults
 
 // The meter sticks at 0 W.
