@@ -1,11 +1,20 @@
 import ./alignment { Measurement }
-import ./calendar { Span }
-import ./corrections { Adjustment, Correction }
 import ./house
 import ./pages
+import ./scenes/client { after_table }
 import ./sensors
 
 fn date(number: Int) -> Date { Date.from_day_number(20_000 + number) }
+
+fn heating_day(number: Int, whole: Summary) -> HeatingDay {
+  outdoor = whole.outdoor.mean() else panic("the day's weather is known")
+  HeatingDay { date: date(number), outdoor, summary: whole }
+}
+
+// The day has just these minutes, at 5 °C outdoors.
+fn planned_day(number: Int, plan: [(house.Activity, Int)]) -> HeatingDay {
+  heating_day(number, house.summarize(plan))
+}
 
 // The day's only measured second gives 3,450 W of heat.
 fn day(number: Int, outdoor: Int, watts: Int = 1000) -> HeatingDay {
@@ -19,7 +28,7 @@ fn day(number: Int, outdoor: Int, watts: Int = 1000) -> HeatingDay {
     electricity: watts * 100,
   })
 
-  HeatingDay { date: date(number), outdoor, summary: measured }
+  heating_day(number, measured)
 }
 
 // Days are given by their outdoor temperatures, and named by their positions.
@@ -39,6 +48,11 @@ test "days are paired if they're a degree apart at most" {
 test "the closest days are paired first, and none twice" {
   expect paired([0, 70, 900, 0, 60, 50, 55], [3]) == [(1, 4), (0, 5)]
   expect paired([0, 0, 0, 0], [1]) == [(0, 2)]
+}
+
+test "the paired days are those on both sides of each pair" {
+  pairs = [(1, 5), (2, 7)].map(((i, j)) => Pair { before: day(i, 0), after: day(j, 0) })
+  expect paired_days(pairs).map(one => one.date) == [date(1), date(5), date(2), date(7)]
 }
 
 test "a comparison stops at the changes on either side" {
@@ -91,12 +105,7 @@ test "the owner reads each side's own figures, and the verdict" {
 
 // Five pairs of days, each of which has just these minutes.
 fn compare_plans(before: [(house.Activity, Int)], after: [(house.Activity, Int)]) -> Comparison {
-  pair = Pair {
-    before: HeatingDay { date: date(0), outdoor: 500, summary: house.summarize(before) },
-    after: HeatingDay { date: date(2), outdoor: 500, summary: house.summarize(after) },
-  }
-
-  Comparison(List.filled(5, pair))
+  Comparison(List.filled(5, Pair { before: planned_day(0, before), after: planned_day(2, after) }))
 }
 
 test "a change that only adds defrosts or standby made things worse" {
@@ -205,12 +214,8 @@ test "the weather alone never decides a verdict, and doesn't hide a change of 10
 }
 
 fn page_of(before: Summary, after: Summary) -> Text {
-  pages.before_and_after(Comparison([
-    Pair {
-      before: HeatingDay { date: date(0), outdoor: 500, summary: before },
-      after: HeatingDay { date: date(2), outdoor: 500, summary: after },
-    },
-  ]))
+  pair = Pair { before: heating_day(0, before), after: heating_day(2, after) }
+  pages.before_and_after(Comparison([pair]))
 }
 
 test "a day that's a tenth unknown doesn't look like a saving" {
@@ -268,6 +273,9 @@ fn line_about_gaps(gaps: [(Unknown, Unknown)]) -> List<Text> {
   ["Restarts may be missed: {both} hours a day are unknown."]
 }
 
+// They follow the verdict, or the line about the COP.
+fn warnings_in(page: Str) -> List<Text> { after_table(page)[1..] }
+
 type PairCount = Int where 1 <= it <= 6
 type Watts = Int where 900 <= it <= 1100
 
@@ -281,39 +289,9 @@ test "whatever the verdict, a table warns just when a side averages half an hour
     after: day_with_gap(2, after, watts),
   })
 
-  expect pages.before_and_after(Comparison(pairs)).lines()[8..].map(line => "{line}")
-    == line_about_gaps(gaps[..count])
-  expect pages.two_days(pairs[0]).lines()[8..].map(line => "{line}") == line_about_gaps(gaps[..1])
+  expect warnings_in(pages.before_and_after(Comparison(pairs))) == line_about_gaps(gaps[..count])
+  expect warnings_in(pages.two_days(pairs[0])) == line_about_gaps(gaps[..1])
 }
-
-// ## Corrections
-
-// Days 1 and 5 are paired, and so are days 2 and 7.
-fn is_partial(from: Int, to: Int?, adjustment: Adjustment = :add(1)) -> Bool {
-  pairs = [(1, 5), (2, 7)].map(((i, j)) => Pair { before: day(i, 0), after: day(j, 0) })
-  correction = Correction { sensor: :outdoor, span: Span { from, to }, adjustment }
-  heating_days.partial_corrections(paired_days(pairs), [(9, correction)]) == [9]
-}
-
-fn midnight(number: Int) -> Int { calendar.start_of(date(number)) }
-
-test "a correction is partial if it has some of the paired days' seconds, but not all" {
-  expect not is_partial(midnight(1), each<Int?>(midnight(8), none))
-  expect is_partial(midnight(1) + 1, none)
-  expect is_partial(midnight(1), midnight(8) - 1)
-
-  expect not is_partial(midnight(0), midnight(1))
-  expect is_partial(midnight(0), midnight(1) + 1)
-  expect not is_partial(midnight(8), none)
-  expect is_partial(midnight(8) - 1, none)
-
-  // The days between those that are paired don't count.
-  expect not is_partial(midnight(3), midnight(5))
-  expect not is_partial(midnight(6), midnight(7))
-  expect is_partial(midnight(5) + 60, midnight(5) + 120)
-}
-
-expect not is_partial(midnight(5), none, :drop)
 
 // ## Two days that the owner picks
 
@@ -355,10 +333,6 @@ test "the earlier day's fault comes first, then the later day's, and then the we
   var found: NoPair? = none
   _ = pick(one, other) catch reason { found = reason }
   expect found == fault
-}
-
-fn planned_day(number: Int, plan: [(house.Activity, Int)]) -> HeatingDay {
-  HeatingDay { date: date(number), outdoor: 500, summary: house.summarize(plan) }
 }
 
 test "picked days' figures and COPs are for the rooms, as in any comparison" {

@@ -1,4 +1,5 @@
-fn during(sensor: Sensor, from: Int, to: Int?, adjustment: Adjustment) -> Correction {
+// Other modules' tests use this too.
+pub fn during(sensor: Sensor, from: Int, to: Int?, adjustment: Adjustment) -> Correction {
   Correction { sensor, span: Span { from, to }, adjustment }
 }
 

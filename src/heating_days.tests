@@ -1,4 +1,5 @@
 import ./alignment { Measurement }
+import ./corrections { Adjustment, during }
 import ./house
 import ./modes
 import ./sensors { Sensor }
@@ -108,3 +109,35 @@ test "a day on which the rooms were warmed counts, even if a backup heater did i
   rise = watts * efficiency / (20 * 69)
   expect select([day_with(hours, watts, 20, rise)], saturday).size == 1
 }
+
+// ## Corrections that cover only part of the days
+
+fn midnight(day: Int) -> Int { calendar.start_of(friday.with_day(day)) }
+
+fn is_partial(from: Int, to: Int?, adjustment: Adjustment = :add(1)) -> Bool {
+  days = [2, 6, 3, 8].map(day => HeatingDay {
+    date: friday.with_day(day),
+    outdoor: 0,
+    summary: Summary {},
+  })
+
+  partial_corrections(days, [(9, during(:outdoor, from, to, adjustment))]) == [9]
+}
+
+test "a correction is partial if it has some of the paired days' seconds, but not all" {
+  expect not is_partial(midnight(2), each<Int?>(midnight(9), none))
+  expect is_partial(midnight(2) + 1, none)
+  expect is_partial(midnight(2), midnight(9) - 1)
+
+  expect not is_partial(midnight(1), midnight(2))
+  expect is_partial(midnight(1), midnight(2) + 1)
+  expect not is_partial(midnight(9), none)
+  expect is_partial(midnight(9) - 1, none)
+
+  // The days between those that are paired don't count.
+  expect not is_partial(midnight(4), midnight(6))
+  expect not is_partial(midnight(7), midnight(8))
+  expect is_partial(midnight(6) + 60, midnight(6) + 120)
+}
+
+expect not is_partial(midnight(6), none, :drop)

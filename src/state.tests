@@ -2,8 +2,7 @@ import random
 import system { FakeDisk }
 import server/rules
 import server/saved_state_disk
-import ./calendar { Span }
-import ./corrections { Adjustment }
+import ./corrections { Adjustment, during }
 import ./heating_days
 import ./house
 
@@ -162,10 +161,6 @@ test "a late reading decides whether a zero is believed in an hour that was alre
 
 // ## Corrections
 
-fn during(sensor: Sensor, from: Int, to: Int?, adjustment: Adjustment) -> Correction {
-  Correction { sensor, span: Span { from, to }, adjustment }
-}
-
 test "a correction that's made or removed unsettles just the hours that it can affect" {
   var state = State {}
   for reading in house.readings(start, [(:heating, 180)]) { expect state.record(reading) }
@@ -216,7 +211,8 @@ test "the notebook begins with the first reading that counts" {
   expect state.first_hour() == start
 }
 
-// The ticket's rules, the slow way. It shares no code with the program.
+// README.md's rules for `add`, `times` and `drop`, the slow way. It shares no code with the
+// program.
 fn as_corrected(sent: Reading, in_force: [Correction]) -> Reading? {
   var value = F64(sent.sample.value)
   for Correction { sensor, span, adjustment } in in_force {
@@ -351,15 +347,41 @@ test "whatever comes in whatever order, a day is a heating day only while its we
 
 // ## An earlier release's data
 
+// A store's state can't be generic, so each release has its own.
 type StateV2 { readings: Readings = store.Table(), hours: store.Table<Int, HourV2> = store.Table() }
+type StateV3 { readings: Readings = store.Table(), hours: store.Table<Int, HourV3> = store.Table() }
 
 StateV2 is store.Tables
+StateV3 is store.Tables
 
 StateV2 is saved_state.Stored {
   fn rules(_before: StateV2, _after: StateV2, edit _tx: saved_state.Tx) {}
 }
 
+StateV3 is saved_state.Stored {
+  fn rules(_before: StateV3, _after: StateV3, edit _tx: saved_state.Tx) {}
+}
+
 const database_v2 = saved_state.Database<StateV2>.new()
+const database_v3 = saved_state.Database<StateV3>.new()
+
+// Fills an earlier release's tables with the readings, and has every hour settled.
+fn fill<H: Copy + Owned + store.Row>(
+  edit saved: Readings,
+  edit hours: store.Table<Int, H>,
+  readings: [Reading],
+  settled: H,
+) {
+  for Reading { sensor, sample } in readings { saved.put((sensor.name, sample.at), sample.value) }
+  for hour in start..end by hour_size { hours.put(hour, settled) }
+}
+
+// What this release makes of the data folder.
+fn summary_after_upgrade() -> Summary {
+  with saved_state.Store = saved_state_disk.open_in(database, "data") {
+    store.read_state(database.state(), state => state.summarize(start, end))
+  }
+}
 
 test "a stuck meter isn't believed in what an earlier release saved and settled"
     with Fs, Disk, FileInfo, FileControl = FakeDisk.new() {
@@ -373,30 +395,13 @@ test "a stuck meter isn't believed in what an earlier release saved and settled"
 
   with saved_state.Store = saved_state_disk.open_in(database_v2, "data") {
     database_v2.change(rules.no_caller(), (state, _) => {
-      for Reading { sensor, sample } in readings {
-        state.readings.put((sensor.name, sample.at), sample.value)
-      }
-
-      for hour in start..end by hour_size { state.hours.put(hour, HourV2 { summary: Summary {} }) }
+      fill(edit state.readings, edit state.hours, readings, HourV2 { summary: Summary {} })
     })
   }
 
-  with saved_state.Store = saved_state_disk.open_in(database, "data") {
-    measured =
-      store.read_state(database.state(), state => state.summarize(start, end)).tally.measured()
-    expect measured.seconds == 3780 and measured.efficiency() == 3.15
-  }
+  measured = summary_after_upgrade().tally.measured()
+  expect measured.seconds == 3780 and measured.efficiency() == 3.15
 }
-
-type StateV3 { readings: Readings = store.Table(), hours: store.Table<Int, HourV3> = store.Table() }
-
-StateV3 is store.Tables
-
-StateV3 is saved_state.Stored {
-  fn rules(_before: StateV3, _after: StateV3, edit _tx: saved_state.Tx) {}
-}
-
-const database_v3 = saved_state.Database<StateV3>.new()
 
 test "stuck and moving weather are told apart in what an earlier release saved and settled"
     with Fs, Disk, FileInfo, FileControl = FakeDisk.new() {
@@ -406,16 +411,9 @@ test "stuck and moving weather are told apart in what an earlier release saved a
 
   with saved_state.Store = saved_state_disk.open_in(database_v3, "data") {
     database_v3.change(rules.no_caller(), (state, _) => {
-      for Reading { sensor, sample } in readings {
-        state.readings.put((sensor.name, sample.at), sample.value)
-      }
-
-      for hour in start..end by hour_size { state.hours.put(hour, HourV3 { summary: Summary {} }) }
+      fill(edit state.readings, edit state.hours, readings, HourV3 { summary: Summary {} })
     })
   }
 
-  with saved_state.Store = saved_state_disk.open_in(database, "data") {
-    whole = store.read_state(database.state(), state => state.summarize(start, end))
-    expect whole.outdoor_course == course
-  }
+  expect summary_after_upgrade().outdoor_course == course
 }
