@@ -2,7 +2,7 @@
 // whole day's heat can be set against the weather.
 import time { Date }
 import ./calendar
-import ./corrections { Correction }
+import ./correcting { Correction }
 import ./summary { Day, Summary }
 
 const min_percent_known = 90
@@ -51,9 +51,9 @@ pub fn HeatingDay.demand_watts(self) -> F64 {
 
 // A correction that covers only part of the days can itself look like a gain, or bend a fit.
 // Returns the numbers of those that do.
-pub fn partial_corrections(days: [HeatingDay], in_force: [(Int, Correction)]) -> List<Int> {
+pub fn partial_corrections(days: [HeatingDay], corrections: [(Int, Correction)]) -> List<Int> {
   spans = days.map(day => (calendar.start_of(day.date), calendar.end_of(day.date)))
-  partial = in_force.filter(((_, correction)) => {
+  partial = corrections.filter(((_, correction)) => {
     correction.adjustment is not :drop
       and spans.any(((from, to)) => correction.span.has_any(from, to))
       and not spans.all(((from, to)) => correction.span.has_all(from, to))

@@ -1,5 +1,5 @@
 import ./alignment { Measurement }
-import ./corrections { Adjustment, during }
+import ./correcting { Adjustment, during }
 import ./house
 import ./modes
 import ./sensors { Sensor }

@@ -3,7 +3,7 @@ import unicode
 import ./calendar
 import ./calibration { Differences }
 import ./comparison { Comparison, NoPair, Pair }
-import ./corrections { Correction, Degrees }
+import ./correcting { Correction, Degrees }
 import ./demand
 import ./heating_days { HeatingDay }
 import ./modes { Mode, Threshold }
@@ -49,9 +49,9 @@ fn status_row(sensor: Sensor, latest: Sample?, now: Int) -> List<Text> {
   ]
 }
 
-pub fn list_corrections(in_force: [(Int, Correction)]) -> Text {
-  if in_force.is_empty() { return "There are no corrections." }
-  in_force.map(((number, correction)) => "{number} {correction_words(correction)}").join("\n")
+pub fn list_corrections(corrections: [(Int, Correction)]) -> Text {
+  if corrections.is_empty() { return "There are no corrections." }
+  corrections.map(((number, correction)) => "{number} {correction_words(correction)}").join("\n")
 }
 
 // These are the arguments that would make it again.

@@ -1,7 +1,7 @@
 // Parses a line from the owner.
 import time { Date, TimeOfDay }
 import ./calendar { Period, Span }
-import ./corrections { Adjustment, Correction, Degrees, Factor, Offset, Ratio }
+import ./correcting { Adjustment, Correction, Degrees, Factor, Offset, Ratio }
 import ./modes { Threshold }
 import ./sensors { Sensor }
 
@@ -144,7 +144,7 @@ fn parse_correction(words: [Str], now: Int) -> Correction fails BadRequest {
   }
 
   sensor = Sensor.from_name(name) else fail :not_a_sensor
-  if not corrections.suits(adjustment, sensor) { fail :wrong_sensor }
+  if not correcting.suits(adjustment, sensor) { fail :wrong_sensor }
   Correction { sensor, span: parse_span(from, to, now), adjustment }
 }
 

@@ -8,7 +8,7 @@ import server/saved_state
 import server/store
 import ./alignment { Timeline }
 import ./calibration { Differences }
-import ./corrections { Correction }
+import ./correcting { Correction }
 import ./figures
 import ./modes { Threshold }
 import ./restarts
@@ -129,7 +129,7 @@ pub fn State.record(edit self, reading: Reading) -> Bool {
   true
 }
 
-pub fn State.latest(self, sensor: Sensor) -> Sample? {
+pub fn State.latest_sent(self, sensor: Sensor) -> Sample? {
   var newest_first = @readings.all().under(sensor.name).reversed()
   row = try newest_first.next()
   Sample { at: row.key().1, value: row.value() }
@@ -156,8 +156,8 @@ fn State.sent_samples(self, sensor: Sensor, from: Int, to: Int) -> List<Sample> 
   samples
 }
 
-// What every figure goes by.
-fn State.samples(self, sensor: Sensor, from: Int, to: Int) -> List<Sample> {
+// Every figure goes by these, and not by what was sent.
+fn State.corrected_samples(self, sensor: Sensor, from: Int, to: Int) -> List<Sample> {
   claim if are_apart(@corrections) {
     every sample: Sample {
       result.has(sample)
@@ -188,17 +188,17 @@ fn State.samples(self, sensor: Sensor, from: Int, to: Int) -> List<Sample> {
     }
 
     proof nearby_corrections_decide(nearby, @readings, @corrections, sensor, next)
-    if corrections.corrected(nearby, sensor, next) is some(sample) { samples.push(sample) }
+    if correcting.corrected(nearby, sensor, next) is some(sample) { samples.push(sample) }
   }
 
   samples
 }
 
-fn State.timeline(self, from: Int, to: Int) -> Timeline {
+fn State.corrected_timeline(self, from: Int, to: Int) -> Timeline {
   claim if are_apart(@corrections) { mirrors(result, @readings, @corrections, from, to) }
 
   // A proof can't follow a read of the disk inside the closure that Timeline takes.
-  samples = Sensor.all.map(sensor => @samples(sensor, from - reach(sensor), to))
+  samples = Sensor.all.map(sensor => @corrected_samples(sensor, from - reach(sensor), to))
   Timeline(sensor => samples[Int(sensor)])
 }
 
@@ -207,7 +207,7 @@ fn State.summarize_readings(self, from: Int, to: Int) -> Summary {
     is_fresh(result, @readings, @corrections, from, to, @threshold)
   }
 
-  timeline = @timeline(from, to)
+  timeline = @corrected_timeline(from, to)
   whole = summary.summarize(timeline, from, to, @threshold)
   proof any_mirror_will_do(whole, timeline, @readings, @corrections, from, to, @threshold)
   whole
@@ -224,7 +224,7 @@ pub fn State.compare_pipes(self, from: Int, to: Int) -> Differences {
     }
   }
 
-  timeline = @timeline(from - calibration.settling_time, to)
+  timeline = @corrected_timeline(from - calibration.settling_time, to)
   found = calibration.compare_pipes(timeline, from, to, @threshold)
   prove every other: Timeline {
     if @is_valid() and has_just(other, @readings, @corrections) {
@@ -256,26 +256,26 @@ pub fn State.first_hour(self) -> Int? {
     }
   }
 
-  claim if @is_valid() and result is some(hour) { @has_readings_in(hour) }
+  claim if @is_valid() and result is some(hour) { @a_reading_counts_in(hour) }
 
   proof every_reading_has_its_hour(self)
   for row in @hours.all() {
     invariant if @is_valid() {
       every hour: Int {
         if @hours.row(hour) is not none and _rest.rows_left().get(hour) is none {
-          not @has_readings_in(hour)
+          not @a_reading_counts_in(hour)
         }
       }
     }
 
-    if @is_heard_in(row.key()) { return row.key() }
+    if @has_corrected_sample_in(row.key()) { return row.key() }
   }
 
   none
 }
 
-fn State.is_heard_in(self, hour: Int) -> Bool {
-  claim if @is_valid() { result == @has_readings_in(hour) }
+fn State.has_corrected_sample_in(self, hour: Int) -> Bool {
+  claim if @is_valid() { result == @a_reading_counts_in(hour) }
 
   for done, sensor in Sensor.all {
     invariant if @is_valid() {
@@ -288,7 +288,7 @@ fn State.is_heard_in(self, hour: Int) -> Bool {
       }
     }
 
-    if not @samples(sensor, hour, hour + hour_size).is_empty() { return true }
+    if not @corrected_samples(sensor, hour, hour + hour_size).is_empty() { return true }
   }
 
   false
@@ -524,7 +524,7 @@ spec fn counts(
     }
 }
 
-spec fn State.has_readings_in(self, hour: Int) -> Bool {
+spec fn State.a_reading_counts_in(self, hour: Int) -> Bool {
   any sensor: Sensor {
     any sample: Sample {
       hour <= sample.at < hour + hour_size and counts(@readings, @corrections, sensor, sample)

@@ -2,7 +2,7 @@ import random
 import system { FakeDisk }
 import server/rules
 import server/saved_state_disk
-import ./corrections { Adjustment, during }
+import ./correcting { Adjustment, during }
 import ./heating_days
 import ./house
 
@@ -79,7 +79,7 @@ test "a change that alters or removes a saved reading is refused"
       }
     }) fails _
 
-    expect store.read_state(database.state(), state => state.latest(:flow)) == sample
+    expect store.read_state(database.state(), state => state.latest_sent(:flow)) == sample
   }
 }
 
@@ -213,9 +213,9 @@ test "the notebook begins with the first reading that counts" {
 
 // README.md's rules for `add`, `times` and `drop`, the slow way. It shares no code with the
 // program.
-fn as_corrected(sent: Reading, in_force: [Correction]) -> Reading? {
+fn as_corrected(sent: Reading, corrections: [Correction]) -> Reading? {
   var value = F64(sent.sample.value)
-  for Correction { sensor, span, adjustment } in in_force {
+  for Correction { sensor, span, adjustment } in corrections {
     if sensor != sent.sensor or not (span.from <= sent.sample.at < (span.to else end)) { continue }
     match adjustment {
       :add(offset) => value += F64(offset.units)
@@ -298,8 +298,8 @@ fn outdoor_correction(one: Slot, other: Slot, adjustment: Adjustment) -> Correct
 }
 
 // The outdoor temperature in each second in which it's known, the slow way.
-fn known_weather(sent: [Reading], in_force: [Correction]) -> List<Int> {
-  counted = sent.filter_map(reading => as_corrected(reading, in_force)?.sample)
+fn known_weather(sent: [Reading], corrections: [Correction]) -> List<Int> {
+  counted = sent.filter_map(reading => as_corrected(reading, corrections)?.sample)
   var known = List<Int>(), latest: Sample? = none
   by_second = Map.of(counted, sample => (sample.at, sample))
   for second in start - hour_size..end {
@@ -328,7 +328,7 @@ test "whatever comes in whatever order, a day is a heating day only while its we
         if state.record(reading) { sent.push(reading) }
       }
       :add(one, other, nudge) =>
-        _ = state.correct(outdoor_correction(one, other, :add(corrections.Degrees.units(nudge))))
+        _ = state.correct(outdoor_correction(one, other, :add(correcting.Degrees.units(nudge))))
       :drop(one, other) => _ = state.correct(outdoor_correction(one, other, :drop))
       :uncorrect(number) => _ = state.uncorrect(number)
       :settle => state.settle_all()

@@ -7,7 +7,7 @@ import server/rules
 import server/store
 import ./calendar { Period }
 import ./comparison { Comparison }
-import ./corrections { Correction }
+import ./correcting { Correction }
 import ./heating_days { HeatingDay }
 import ./history
 import ./modes { Threshold }
@@ -75,7 +75,7 @@ fn respond(request: Request, now: Int) -> Text {
 
 fn status(saved: Frozen<State>, now: Int) -> Text {
   latest =
-    store.read_state(saved, state => Sensor.all.map(sensor => (sensor, state.latest(sensor))))
+    store.read_state(saved, state => Sensor.all.map(sensor => (sensor, state.latest_sent(sensor))))
   pages.status(latest, saved.threshold, now)
 }
 

@@ -89,34 +89,34 @@ proof fn fresh_parts_join(
 proof fn nearby_corrections_decide(
   nearby: [Correction],
   readings: Readings,
-  in_force: Corrections,
+  corrections: Corrections,
   sensor: Sensor,
   sent: Sample,
 ) {
   require is_saved(readings, sensor, sent)
   require every correction in nearby {
-    any number: Int { in_force.row(number) == correction }
+    any number: Int { corrections.row(number) == correction }
   }
 
   require every number: Int {
-    if in_force.row(number) is some(correction) and correction.applies_to(sensor, sent.at) {
+    if corrections.row(number) is some(correction) and correction.applies_to(sensor, sent.at) {
       nearby.has(correction)
     }
   }
 
-  claim if are_apart(in_force) {
+  claim if are_apart(corrections) {
     every sample: Sample {
-      (corrections.corrected(nearby, sensor, sent) == sample)
-        == (sample.at == sent.at and counts(readings, in_force, sensor, sample))
+      (correcting.corrected(nearby, sensor, sent) == sample)
+        == (sample.at == sent.at and counts(readings, corrections, sensor, sample))
     }
   }
 }
 
-proof fn a_drop_wins(dropped: Correction, readings: Readings, in_force: Corrections) {
-  require dropped.adjustment is :drop and any number: Int { in_force.row(number) == dropped }
+proof fn a_drop_wins(dropped: Correction, readings: Readings, corrections: Corrections) {
+  require dropped.adjustment is :drop and any number: Int { corrections.row(number) == dropped }
   claim every sample: Sample {
     not (dropped.applies_to(dropped.sensor, sample.at)
-      and counts(readings, in_force, dropped.sensor, sample))
+      and counts(readings, corrections, dropped.sensor, sample))
   }
 }
 
@@ -154,7 +154,7 @@ proof fn every_reading_has_its_hour(state: State) {
     every sample: Sample {
       if state.is_valid() and counts(state.readings, state.corrections, sensor, sample) {
         state.hours.row(hour_of(sample.at)) is not none
-          and state.has_readings_in(hour_of(sample.at))
+          and state.a_reading_counts_in(hour_of(sample.at))
       }
     }
   }

@@ -26,15 +26,18 @@ test "a corrected value counts only within its sensor's range" {
 }
 
 test "a correction has its own sensor's seconds, without its end, and a drop wins" {
-  var in_force: List<Correction> = [during(:flow, 10, 20, :times(2)), during(:flow, 12, 14, :drop)]
-  if each(true, false) { in_force.reverse() }
+  var corrections: List<Correction> = [
+    during(:flow, 10, 20, :times(2)),
+    during(:flow, 12, 14, :drop),
+  ]
+  if each(true, false) { corrections.reverse() }
   values = [9, 10, 11, 12, 13, 14, 19, 20].map(
-    at => corrected(in_force, :flow, Sample { at, value: 7 })?.value
+    at => corrected(corrections, :flow, Sample { at, value: 7 })?.value
   )
   expect values == [7, 14, 14, none, none, 14, 14, 7]
 
   other = Sample { at: 12, value: 7 }
-  expect corrected(in_force, :electricity, other) == other
+  expect corrected(corrections, :electricity, other) == other
 }
 
 test "two corrections clash if they share a second of one sensor, and neither is a drop" {

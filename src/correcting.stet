@@ -48,22 +48,22 @@ fn Correction.apply(self, sent: Hundredths) -> Hundredths? {
 }
 
 // Returns none if the reading counts as never sent.
-pub fn corrected(in_force: [Correction], sensor: Sensor, sent: Sample) -> Sample? {
+pub fn corrected(corrections: [Correction], sensor: Sensor, sent: Sample) -> Sample? {
   claim if result is some(sample) { sample.at == sent.at }
-  claim if every a in in_force {
-    every b in in_force { a == b or not a.overlaps(b) }
+  claim if every a in corrections {
+    every b in corrections { a == b or not a.overlaps(b) }
   } {
     every value: Hundredths {
       (result?.value == value)
-        == ((value == sent.value or any one in in_force { one.applies_to(sensor, sent.at) })
-          and every one in in_force {
+        == ((value == sent.value or any one in corrections { one.applies_to(sensor, sent.at) })
+          and every one in corrections {
             if one.applies_to(sensor, sent.at) { one.gives(sent.value, value) }
           })
     }
   }
 
   var value = sent.value
-  for correction in in_force {
+  for correction in corrections {
     if correction.covers(sensor, sent.at) { value = try correction.apply(sent.value) }
   }
 
