@@ -26,7 +26,6 @@ fn Series.standing_at(self, second: Int, lifetime: Int) -> Sample? {
   if second - latest.at < lifetime { latest } else { none }
 }
 
-// Covers the seconds from `from` up to `to`, which is left out.
 fn Series.has_positive_sample(self, from: Int, to: Int) -> Bool {
   claim result == any sample in @samples { from <= sample.at < to and sample.value > 0 }
 

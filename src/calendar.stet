@@ -1,4 +1,15 @@
 // The notebook's days, which run from midnight to midnight in the Netherlands.
+//
+// A stretch of time has one of three shapes, throughout the program:
+// - A `Period` is whole days, and has both its first and its last. The owner names one in `report`,
+//   `days` and `demand`.
+// - A `Span` is seconds, as a value to keep or to set against another. It's never empty, and it may
+//   have no end. The owner names one in `correct` and `calibrate`.
+// - Bare `from` and `to` are the parameters of code that reads or adds up seconds, and of its
+//   claims. They always have an end, and they may be empty, as today is at midnight.
+//
+// A second is named by its Unix time. `from` is always included and `to` left out, as in
+// `from..to`.
 import time { Date, TimeOfDay }
 import tzdata
 import zone
@@ -8,33 +19,36 @@ const home: zone.Zone = tzdata.load("Europe/Amsterdam") else panic("tzdata has t
 // A sensor whose clock hasn't been set says that it's 1970 or 2000, so the notebook starts later.
 pub const first_date: Date = Date { year: 2010, month: 1, day: 1 }
 
-// Both days are included.
 pub data Period { first: Date, last: Date }
 
-// The seconds from `from` up to `to`, which is left out. With no `to`, it never ends.
 pub data Span { from: Int, to: Int? } where to is not some(end) or from < end
 
 pub fn Span.has(self, second: Int) -> Bool {
   @from <= second and (@to is not some(end) or second < end)
 }
 
-// Whether it has any of the seconds from `from` up to `to`, of which there's at least one.
-pub fn Span.has_any(self, from: Int, to: Int) -> Bool { @has(from) or from <= @from < to }
+pub fn Span.has_any(self, other: Span) -> Bool { @has(other.from) or other.has(@from) }
 
-pub fn Span.has_all(self, from: Int, to: Int) -> Bool {
-  @from <= from and (@to is not some(end) or to <= end)
+pub fn Span.has_all(self, other: Span) -> Bool {
+  @from <= other.from and (@to is not some(end) or (other.to is some(to) and to <= end))
 }
 
-// A second is named by its Unix time.
+pub fn Span.is_longer_than(self, seconds: Int) -> Bool {
+  @to is not some(end) or end - @from > seconds
+}
+
+// Returns the `to` of the seconds that are past.
+pub fn Span.end_by(self, now: Int) -> Int { min(@to else now, now) }
+
 pub fn now() -> Int { Clock.now().seconds() }
 
 pub fn date_of(second: Int) -> Date { home.to_local(Moment.from_seconds(second)).date }
 
 pub fn start_of(date: Date) -> Int { home.start_of_day(date).seconds() }
 
-// Returns the first second of the next day.
-pub fn end_of(date: Date) -> Int {
-  start_of(date.plus_days(1) else panic("it's the year 10000"))
+pub fn span_of(date: Date) -> Span {
+  next = date.plus_days(1) else panic("it's the year 10000")
+  Span { from: start_of(date), to: start_of(next) }
 }
 
 // A time that comes twice means the first. Returns none if the clock skips it.
@@ -54,4 +68,15 @@ test "a day begins at Dutch midnight" {
   expect start_of(date) == date.start_of_day().seconds() - 3600
   expect date_of(start_of(date)) == date
   expect date_of(start_of(date) - 1) == date.with_day(7)
+}
+
+type Edge = Int where 0 <= it <= 4
+
+// With no end, a span's last second here is 5.
+test "spans are set against each other by their seconds" (edges: [(Edge, Edge); 2]) {
+  [one, other] = edges.map(((from, to)) => Span { from, to: if from < to { to } else { none } })[..]
+    else panic("there are two")
+  seconds = [0, 1, 2, 3, 4, 5].filter(second => other.has(second))
+  expect one.has_any(other) == seconds.any(second => one.has(second))
+  expect one.has_all(other) == seconds.all(second => one.has(second))
 }

@@ -31,7 +31,8 @@ pub fn Correction.clashes_with(self, other: Correction) -> Bool {
 
   @adjustment is not :drop
     and other.adjustment is not :drop
-    and (@covers(other.sensor, other.span.from) or other.covers(@sensor, @span.from))
+    and @sensor == other.sensor
+    and @span.has_any(other.span)
 }
 
 // Returns none if the reading counts as never sent.

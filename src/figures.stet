@@ -63,7 +63,6 @@ pub spec fn share(figure: Figure, timeline: Timeline, second: Int, threshold: Th
   }
 }
 
-// Covers the seconds from `from` up to `to`, which is left out.
 pub spec fn total(
   figure: Figure,
   timeline: Timeline,
@@ -123,7 +122,7 @@ pub proof fn disbelieved_seconds_are_unknown(
   }
 }
 
-// No other sample can change a period's figures.
+// No other sample can change these seconds' figures.
 pub proof fn only_nearby_samples_matter(
   a: Timeline,
   b: Timeline,
@@ -164,7 +163,7 @@ proof fn same_shares(a: Timeline, b: Timeline, second: Int, threshold: Threshold
   prove recent.map(at => mode_at(a, at, threshold)) == recent.map(at => mode_at(b, at, threshold))
 }
 
-// Whether a sample stands in any second that the period's figures look at.
+// Whether a sample stands in any second that these seconds' figures look at.
 pub spec fn touches(sensor: Sensor, sample: Sample, from: Int, to: Int) -> Bool {
   from - restarts.history - sensor.lifetime < sample.at < to
 }

@@ -52,11 +52,11 @@ pub fn HeatingDay.demand_watts(self) -> F64 {
 // A correction that covers only part of the days can itself look like a gain, or bend a fit.
 // Returns the numbers of those that do.
 pub fn partial_corrections(days: [HeatingDay], corrections: [(Int, Correction)]) -> List<Int> {
-  spans = days.map(day => (calendar.start_of(day.date), calendar.end_of(day.date)))
+  spans = days.map(day => calendar.span_of(day.date))
   partial = corrections.filter(((_, correction)) => {
     correction.adjustment is not :drop
-      and spans.any(((from, to)) => correction.span.has_any(from, to))
-      and not spans.all(((from, to)) => correction.span.has_all(from, to))
+      and spans.any(day => correction.span.has_any(day))
+      and not spans.all(day => correction.span.has_all(day))
   })
 
   partial.map(((number, _)) => number)

@@ -19,9 +19,9 @@ pub fn days(saved: Frozen<State>, period: Period?, now: Int) -> List<Day> {
   }
 
   dates.map(date => {
-    from = calendar.start_of(date)
-    to = if date == today { now } else { calendar.end_of(date) }
-    Day { date, summary: store.read_state(copy saved, state => state.summarize(from, to)) }
+    day = calendar.span_of(date)
+    summary = store.read_state(copy saved, state => state.summarize(day.from, day.end_by(now)))
+    Day { date, summary }
   })
 }
 

@@ -22,7 +22,7 @@ pub type Request =
   | correct(Correction)
   | corrections
   | uncorrect(number: Int)
-  | calibrate(from: Int, to: Int)
+  | calibrate(Span)
 
 pub table BadRequest | message: Str {
   unknown            | "that isn't a command, so try help"
@@ -154,9 +154,8 @@ fn parse_factor(word: Str) -> Factor? { Factor.of(try Ratio.read(word)) }
 
 fn parse_calibrate(first: Str, last: Str, now: Int) -> Request fails BadRequest {
   span = parse_span(first, last, now)
-  to = span.to else fail :long_span
-  if to - span.from > max_calibration_seconds { fail :long_span }
-  :calibrate(span.from, to)
+  if span.is_longer_than(max_calibration_seconds) { fail :long_span }
+  :calibrate(span)
 }
 
 fn parse_span(first: Str, last: Str, now: Int) -> Span fails BadRequest {

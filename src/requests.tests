@@ -97,7 +97,9 @@ test "add is for the thermometers, times is for the others, and drop is for all"
 expect parse(each("correct", "corrections 1", "uncorrect", "uncorrect 1 2"), now) fails :arguments
 expect parse("uncorrect {each("one", "-1", "99999999999999999999")}", now) fails :not_a_number
 
-expect parse("calibrate yesterday today", now) == :calibrate(now - 36 * 3600, now + 12 * 3600)
+expect parse("calibrate yesterday today", now)
+  == :calibrate(Span { from: now - 36 * 3600, to: now + 12 * 3600 })
+
 expect parse("calibrate yesterday {each("2027-01-09T00:01", "onward")}", now) fails :long_span
 expect parse("calibrate 2026-10-24 2026-10-25", now) fails :long_span
 expect parse("calibrate today", now) fails :arguments

@@ -8,13 +8,14 @@ const min_rest = 15 * 60
 // judged by most of its first or last seconds, up to this many.
 const window = 3 * 60
 
-// How many seconds before a period can affect its count.
+// How many seconds before a stretch of time can affect its count.
 pub const history = window + min_rest + window
 
 pub data Starts { all: Int = 0, needless: Int = 0 }
 
-// `seconds` has each second's mode, for `history` seconds before a period and then for the period.
-// A start is counted when its window ends, so that periods that follow each other count it once.
+// `seconds` has each second's mode, for `history` seconds before a stretch and then for the
+// stretch. A start is counted when its window ends, so that stretches that follow each other count
+// it once.
 pub fn count(seconds: [Mode?]) -> Starts {
   require seconds.size >= history
   claim 0 <= result.needless <= result.all

@@ -7,6 +7,7 @@ import time { Date }
 import server/saved_state
 import server/store
 import ./alignment { Timeline }
+import ./calendar { Span }
 import ./calibration { Differences }
 import ./correcting { Correction }
 import ./figures

@@ -106,7 +106,6 @@ pub fn total(summaries: [Summary]) -> Summary {
   sum
 }
 
-// Covers the seconds from `from` up to `to`, which is left out.
 pub fn summarize(timeline: Timeline, from: Int, to: Int, threshold: Threshold) -> Summary {
   require from <= to
   claim result.tally.counted() == to - from

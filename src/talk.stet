@@ -5,7 +5,7 @@ import time { Date }
 import server/listener
 import server/rules
 import server/store
-import ./calendar { Period }
+import ./calendar { Period, Span }
 import ./comparison { Comparison }
 import ./correcting { Correction }
 import ./heating_days { HeatingDay }
@@ -68,8 +68,7 @@ fn respond(request: Request, now: Int) -> Text {
     :correct(correction) => correct(correction)
     :corrections => pages.list_corrections(saved.corrections.all().to_list())
     :uncorrect(number) => uncorrect(number)
-    :calibrate(from, to) =>
-      pages.offsets(store.read_state(saved, state => state.compare_pipes(from, min(to, now))))
+    :calibrate(span) => calibrate(saved, span, now)
   }
 }
 
@@ -135,6 +134,10 @@ fn compare_days(saved: Frozen<State>, one: Date, other: Date, now: Int) -> Text 
   }
 
   "{pages.two_days(pair)}{correction_warnings(saved, [pair.before, pair.after])}"
+}
+
+fn calibrate(saved: Frozen<State>, span: Span, now: Int) -> Text {
+  pages.offsets(store.read_state(saved, state => state.compare_pipes(span.from, span.end_by(now))))
 }
 
 fn correction_warnings(saved: State, days: [HeatingDay]) -> Text {

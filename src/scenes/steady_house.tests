@@ -25,7 +25,7 @@ fn Values.lines(self, at: Int) -> List<Text> {
   named.filter_map(((name, value)) => "{name} {try value} {at}")
 }
 
-// Sends the values for each time from `from` up to `to`, in datagrams of nearly the largest size.
+// Sends the values for each time, in datagrams of nearly the largest size.
 pub fn send(from: Int, to: Int, values_at: fn(Int) -> Values, seconds_apart: Int = 60) {
   datagram_seconds = 360 * seconds_apart
   for first in from..to by datagram_seconds {

@@ -1,8 +1,8 @@
+// Opens what an earlier release saved.
 import system { FakeDisk }
 import server/rules
 import server/saved_state_disk
 
-// Opens what an earlier release saved.
 with Fs, Disk, FileInfo, FileControl = FakeDisk.new()
 
 // A store's state can't be generic, so each release has its own.

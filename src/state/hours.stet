@@ -69,7 +69,6 @@ fn State.has_corrected_sample_in(self, hour: Int) -> Bool {
   false
 }
 
-// Covers the seconds from `from` up to `to`, which is left out.
 pub fn State.summarize(self, from: Int, to: Int) -> Summary {
   // Every second is counted once.
   claim if @is_valid() and from <= to { result.tally.counted() == to - from }

@@ -62,6 +62,7 @@ fn State.sent_samples(self, sensor: Sensor, from: Int, to: Int) -> List<Sample> 
 
 // Every figure goes by these, and not by what was sent.
 fn State.corrected_samples(self, sensor: Sensor, from: Int, to: Int) -> List<Sample> {
+  require from < to
   claim if are_apart(@corrections) {
     every sample: Sample {
       result.has(sample)
@@ -69,12 +70,13 @@ fn State.corrected_samples(self, sensor: Sensor, from: Int, to: Int) -> List<Sam
     }
   }
 
+  wanted = Span { from, to }
   nearby = @corrections.all()
     .values()
-    .filter(correction => correction.sensor == sensor and correction.span.has_any(from, to))
+    .filter(correction => correction.sensor == sensor and correction.span.has_any(wanted))
 
   // This spares `first_hour` from reading all of a long log that was dropped.
-  whole_drop = nearby.first_where(one => one.adjustment is :drop and one.span.has_all(from, to))
+  whole_drop = nearby.first_where(one => one.adjustment is :drop and one.span.has_all(wanted))
   if whole_drop is some(dropped) {
     proof a_drop_wins(dropped, @readings, @corrections)
     return []
@@ -106,7 +108,6 @@ fn State.corrected_timeline(self, from: Int, to: Int) -> Timeline {
   Timeline(sensor => samples[Int(sensor)])
 }
 
-// Covers the seconds from `from` up to `to`, which is left out.
 pub fn State.compare_pipes(self, from: Int, to: Int) -> Differences {
   require from <= to
   claim if @is_valid() {

@@ -71,7 +71,7 @@ spec fn has_just(timeline: Timeline, readings: Readings, corrections: Correction
   }
 }
 
-// Whether the timeline has just the corrected readings, of those that can affect this period.
+// Whether the timeline has just the corrected readings, of those that can affect these seconds.
 spec fn mirrors(
   timeline: Timeline,
   readings: Readings,
@@ -88,7 +88,7 @@ spec fn mirrors(
   }
 }
 
-// Whether it's what the corrected readings give for this period.
+// Whether it's what the corrected readings give for these seconds.
 spec fn is_fresh(
   summary: Summary,
   readings: Readings,
