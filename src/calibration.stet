@@ -16,7 +16,7 @@ fn is_circulating(measured: Measurement, threshold: Threshold) -> Bool {
   measured.flow > 0 and modes.classify(measured, threshold) is :standby
 }
 
-pub fn compare_pipes(timeline: Timeline, from: Int, to: Int, threshold: Threshold) -> Differences {
+pub fn calibrate(timeline: Timeline, from: Int, to: Int, threshold: Threshold) -> Differences {
   require from <= to
   claim result.describes(timeline, from, to, threshold)
 

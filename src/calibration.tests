@@ -3,7 +3,7 @@ import ./house
 // While it's coasting, the return is a degree under the supply, and the radiators' pipe equals it.
 fn counted(plan: [(house.Activity, Int)], from: Int = 0, threshold: Threshold = 200) -> Int {
   timeline = house.timeline(house.readings(0, plan))
-  found = compare_pipes(timeline, from, 60 * plan.sum(part => part.1), threshold)
+  found = calibrate(timeline, from, 60 * plan.sum(part => part.1), threshold)
   seconds = found.return_pipe.seconds
   expect found.return_pipe.sum == -100 * seconds
   expect found.radiator_pipe == Average { seconds, sum: 0 }
@@ -34,6 +34,6 @@ test "a meter that's stuck at 0 W isn't standby" {
 
 test "the ten minutes start again after an unknown second" {
   readings = house.readings(0, [(:coasting, 12)]) + house.readings(781, [(:coasting, 10)])
-  found = compare_pipes(house.timeline(readings), 0, 3600, 200)
+  found = calibrate(house.timeline(readings), 0, 3600, 200)
   expect found.return_pipe.seconds == 180 + 60
 }

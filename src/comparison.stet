@@ -134,11 +134,11 @@ pub fn paired_days(pairs: [Pair]) -> List<HeatingDay> {
 pub type Verdict = too_few_pairs | better | worse | unclear
 
 // `gains` and `losses` count the pairs in which the rooms' efficiency went up or down.
-pub data Comparison { pairs: Int, before: Summary, after: Summary, gains: Int, losses: Int }
+pub data Comparison { pair_count: Int, before: Summary, after: Summary, gains: Int, losses: Int }
 
 pub fn Comparison.new(pairs: [Pair]) -> Comparison {
   Comparison {
-    pairs: pairs.size,
+    pair_count: pairs.size,
     before: summary.total(pairs.map(pair => pair.before.summary)),
     after: summary.total(pairs.map(pair => pair.after.summary)),
     gains: pairs.count(pair => efficiency(pair.after.summary) > efficiency(pair.before.summary)),
@@ -150,12 +150,13 @@ pub fn Comparison.new(pairs: [Pair]) -> Comparison {
 // or a sensor's outage would look like a saving.
 pub fn Comparison.per_day(self, side: Summary, total: Int) -> F64 {
   share_measured = F64(side.tally.measured().seconds) / F64(side.tally.seconds())
-  F64(total) / share_measured / F64(@pairs)
+  F64(total) / share_measured / F64(@pair_count)
 }
 
 // Scaling up can't mend the restarts if the unknown time is just when the compressor rests.
 pub fn Comparison.may_miss_restarts(self) -> Bool {
-  max(@before.tally.unknown_seconds, @after.tally.unknown_seconds) >= min_unknown_seconds * @pairs
+  max(@before.tally.unknown_seconds, @after.tally.unknown_seconds)
+    >= min_unknown_seconds * @pair_count
 }
 
 fn efficiency(days: Summary) -> F64 {
@@ -172,11 +173,11 @@ fn is_clearly_better(days: Summary, others: Summary) -> Bool {
 }
 
 pub fn Comparison.verdict(self) -> Verdict {
-  if @pairs < min_pairs { return :too_few_pairs }
+  if @pair_count < min_pairs { return :too_few_pairs }
 
   // By luck, one side seldom leads by more than twice the square root of the number of pairs.
   lead = @gains - @losses
-  if lead * lead <= 4 * @pairs { return :unclear }
+  if lead * lead <= 4 * @pair_count { return :unclear }
   if lead > 0 and is_clearly_better(@after, @before) { return :better }
   if lead < 0 and is_clearly_better(@before, @after) { return :worse }
   :unclear

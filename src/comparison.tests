@@ -165,7 +165,7 @@ test "each side adds up all of its own days" {
   ])
   expect compared.before.tally.rooms().electricity == 1_500_000
   expect compared.after.tally.rooms().electricity == 1_400_000
-  expect (compared.pairs, compared.gains, compared.losses) == (2, 1, 1)
+  expect (compared.pair_count, compared.gains, compared.losses) == (2, 1, 1)
 }
 
 // An ideal heat pump's electricity grows with the lift from the outdoor air to the radiators.
@@ -290,7 +290,7 @@ test "whatever the verdict, a table warns just when a side averages half an hour
   })
 
   expect warnings_in(pages.before_and_after(Comparison(pairs))) == line_about_gaps(gaps[..count])
-  expect warnings_in(pages.two_days(pairs[0])) == line_about_gaps(gaps[..1])
+  expect warnings_in(pages.for_compare_days(pairs[0])) == line_about_gaps(gaps[..1])
 }
 
 // ## Two days that the owner picks
@@ -344,7 +344,7 @@ test "picked days' figures and COPs are for the rooms, as in any comparison" {
     (:resting, 54),
     (:hot_water, 30),
   ])
-  expect pages.two_days(Pair { before, after }) == """
+  expect pages.for_compare_days(Pair { before, after }) == """
     day                      2024-10-04  2024-10-06
     outdoors °C                     5.0         5.0
     radiators °C                   45.0        45.0
@@ -358,7 +358,7 @@ test "picked days' figures and COPs are for the rooms, as in any comparison" {
 
 // Returns the two COPs in the table, and the line after it.
 fn cops_and_change(before: HeatingDay, after: HeatingDay) -> Text {
-  page = pages.two_days(Pair { before, after })
+  page = pages.for_compare_days(Pair { before, after })
   ending = page.cut_text("COP for the rooms").1 else panic("the table has that row")
   ending.words().list().join(" ")
 }
@@ -382,7 +382,7 @@ test "that line is right for a negative COP too" {
 
 // Returns the cells under the date of `shown`.
 fn column(shown: HeatingDay, beside: HeatingDay) -> List<Text> {
-  page = pages.two_days(pick_pair([shown, beside], [], shown.date, beside.date))
+  page = pages.for_compare_days(pick_pair([shown, beside], [], shown.date, beside.date))
   from_right = if shown.date < beside.date { 1 } else { 0 }
   page.lines()[..7].map(line => "{line.words().list().reversed()[from_right]}")
 }

@@ -1,9 +1,9 @@
-// Words the figures for the owner to read.
+// Words the figures for the owner to read. A page is named for the command that it answers.
 import unicode
 import ./calendar
 import ./calibration { Differences }
 import ./comparison { Comparison, NoPair, Pair }
-import ./correcting { Correction, Degrees }
+import ./correcting { Correction }
 import ./demand
 import ./heating_days { HeatingDay }
 import ./modes { Mode, Threshold }
@@ -19,12 +19,18 @@ fn hours(seconds: Int) -> Text { fixed(F64(seconds) / 3600.0, 1) }
 
 fn kwh(millijoules: F64) -> Text { fixed(millijoules / 3.6e9, 2) }
 
-fn degrees(average: Average) -> Text { fixed(F64(average.mean() else return "-") / 100.0, 1) }
+// Prints a number that's kept in hundredths.
+fn hundredths(number: Int, places: Int = 2) -> Text { fixed(F64(number) / 100.0, places) }
 
-fn cop(totals: Totals) -> Text { fixed(totals.efficiency() else return "-", 2) }
+fn degrees(average: Average) -> Text { hundredths(average.mean() else return "-", 1) }
+
+// In hundredths.
+fn rounded_cop(totals: Totals) -> Int? { (100.0 * try totals.efficiency()).round().to_int() }
+
+fn cop(totals: Totals) -> Text { hundredths(rounded_cop(totals) else return "-") }
 
 // The first column has labels, and the others have numbers.
-fn figures(rows: [List<Text>]) -> Text {
+fn lay_out_table(rows: [List<Text>]) -> Text {
   var alignments: List<unicode.Align> = [:left]
   alignments.grow_to(rows[0].size, :right)
   unicode.format_table(rows, alignments).trim_end()
@@ -32,7 +38,7 @@ fn figures(rows: [List<Text>]) -> Text {
 
 // ## Sensors
 
-pub fn status(latest: [(Sensor, Sample?)], threshold: Threshold, now: Int) -> Text {
+pub fn for_status(latest: [(Sensor, Sample?)], threshold: Threshold, now: Int) -> Text {
   rows = latest.map(((sensor, sample)) => status_row(sensor, sample, now))
   listing = unicode.format_table(rows, [:left, :right]).trim_end()
   "{listing}\nThe compressor counts as running from {threshold} W."
@@ -42,14 +48,14 @@ fn status_row(sensor: Sensor, latest: Sample?, now: Int) -> List<Text> {
   sample = latest else return [sensor.name, "-", sensor.unit, "never heard from"]
   [
     sensor.name,
-    fixed(F64(sample.value) / 100.0, 2),
+    hundredths(sample.value),
     sensor.unit,
     calendar.clock_time(sample.at),
     if now - sample.at < sensor.lifetime { "ok" } else { "silent" },
   ]
 }
 
-pub fn list_corrections(corrections: [(Int, Correction)]) -> Text {
+pub fn for_corrections(corrections: [(Int, Correction)]) -> Text {
   if corrections.is_empty() { return "There are no corrections." }
   corrections.map(((number, correction)) => "{number} {correction_words(correction)}").join("\n")
 }
@@ -67,20 +73,20 @@ fn correction_words(correction: Correction) -> Text {
   "{correction.sensor.name} {from} {to} {adjustment}"
 }
 
-pub fn offsets(found: Differences) -> Text {
+pub fn for_calibrate(found: Differences) -> Text {
   (some(back), some(radiator)) = (found.return_pipe.mean(), found.radiator_pipe.mean())
     else return "The water didn't circulate in standby for over ten minutes."
 
   """
     Seconds counted: {found.return_pipe.seconds}
-    return_pipe minus supply_pipe: {Degrees.units(back)} °C
-    radiator_pipe minus supply_pipe: {Degrees.units(radiator)} °C
+    return_pipe minus supply_pipe: {hundredths(back)} °C
+    radiator_pipe minus supply_pipe: {hundredths(radiator)} °C
     """
 }
 
 // ## Efficiency
 
-pub fn report(days: [Day]) -> Text {
+pub fn for_report(days: [Day]) -> Text {
   if days.is_empty() { return no_readings }
   total = summary.total(days.map(day => day.summary))
   tally = total.tally
@@ -92,7 +98,7 @@ pub fn report(days: [Day]) -> Text {
 
   """
     {days[0].date} to {days[days.size - 1].date}
-    {figures(rows)}
+    {lay_out_table(rows)}
     COP: {cop(tally.measured())} overall, {cop(tally.rooms())} for the rooms, {cop(tally.in_mode(:hot_water))} for hot water
     Starts: {total.starts.all}, of which {total.starts.needless} needless
     Mean °C: {degrees(total.outdoor)} outdoors, {degrees(total.radiators)} to the radiators
@@ -103,7 +109,7 @@ fn totals_row(label: Str, totals: Totals) -> List<Text> {
   [label, hours(totals.seconds), kwh(F64(totals.heat)), kwh(F64(totals.electricity))]
 }
 
-pub fn diary(days: [Day]) -> Text {
+pub fn for_days(days: [Day]) -> Text {
   if days.is_empty() { return no_readings }
   var rows: List<List<Text>> = [
     ["date", "unknown h", "outdoor °C", "heat kWh", "electricity kWh", "COP", "starts", "needless"],
@@ -122,7 +128,7 @@ pub fn diary(days: [Day]) -> Text {
     ])
   }
 
-  figures(rows)
+  lay_out_table(rows)
 }
 
 // ## Demand
@@ -130,7 +136,7 @@ pub fn diary(days: [Day]) -> Text {
 // Dutch heating systems are sized for this outdoor temperature.
 const design_degrees = -10.0
 
-pub fn heat_demand(days: [HeatingDay]) -> Text {
+pub fn for_demand(days: [HeatingDay]) -> Text {
   points = days.map(day => demand.Point { outdoor: day.outdoor, watts: day.demand_watts() })
   fit = demand.fit(points) catch reason { return why_no_fit(reason) }
   design_kw = fixed(fit.watts_at(design_degrees) / 1000.0, 1)
@@ -157,12 +163,12 @@ fn why_no_fit(reason: demand.NoFit) -> Text {
 // ## Settings
 
 pub fn before_and_after(compared: Comparison) -> Text {
-  days = compared.pairs
-  if days == 0 {
+  if compared.pair_count == 0 {
     return "No heating days before and after it had similar weather."
   }
 
-  heading: List<Text> = ["{days.with_noun("pair", "pairs")} of similar days", "before", "after"]
+  how_many = compared.pair_count.with_noun("pair", "pairs")
+  heading: List<Text> = ["{how_many} of similar days", "before", "after"]
   score = "The COP rose in {compared.gains} pairs, and fell in {compared.losses}."
   verdict: Text = match compared.verdict() {
     :too_few_pairs => "Too early to tell: it takes {comparison.min_pairs} pairs."
@@ -174,13 +180,15 @@ pub fn before_and_after(compared: Comparison) -> Text {
   "{side_by_side(heading, compared)}\n{verdict}{unknown_time_warning(compared)}"
 }
 
-pub fn two_days(pair: Pair) -> Text {
+pub fn for_compare_days(pair: Pair) -> Text {
   heading: List<Text> = ["day", "{pair.before.date}", "{pair.after.date}"]
-  gain = printed_cop(pair.after) - printed_cop(pair.before)
+
+  // The COPs are rounded first, so that this line agrees with the table above it.
+  gain = rooms_cop(pair.after) - rooms_cop(pair.before)
   change: Text = if gain > 0 {
-    "rose by {gain}"
+    "rose by {hundredths(gain)}"
   } else if gain < 0 {
-    "fell by {gain.abs()}"
+    "fell by {hundredths(-gain)}"
   } else {
     "stayed the same"
   }
@@ -189,10 +197,8 @@ pub fn two_days(pair: Pair) -> Text {
   "{side_by_side(heading, compared)}\nThe COP {change}.{unknown_time_warning(compared)}"
 }
 
-type Cop = Decimal(2)
-
-fn printed_cop(day: HeatingDay) -> Cop {
-  Cop.read(cop(day.summary.tally.rooms())) else panic("the compressor runs on a heating day")
+fn rooms_cop(day: HeatingDay) -> Int {
+  rounded_cop(day.summary.tally.rooms()) else panic("the compressor runs on a heating day")
 }
 
 pub fn why_no_pair(reason: NoPair) -> Text {
@@ -200,8 +206,8 @@ pub fn why_no_pair(reason: NoPair) -> Text {
     :settings_changed(date) => "the settings changed on {date}"
     :not_a_heating_day(date) => "{date} isn't a heating day"
     :different_weather(gap) => {
-      limit = Degrees.units(comparison.max_gap)
-      "those days were {Degrees.units(gap)} °C apart outdoors, and the limit is {limit} °C"
+      limit = hundredths(comparison.max_gap)
+      "those days were {hundredths(gap)} °C apart outdoors, and the limit is {limit} °C"
     }
   }
 }
@@ -210,7 +216,7 @@ pub fn why_no_pair(reason: NoPair) -> Text {
 fn unknown_time_warning(compared: Comparison) -> Text {
   if not compared.may_miss_restarts() { return "" }
   both = [compared.before, compared.after].map(
-    side => fixed(F64(side.tally.unknown_seconds) / F64(compared.pairs) / 3600.0, 1)
+    side => fixed(F64(side.tally.unknown_seconds) / F64(compared.pair_count) / 3600.0, 1)
   )
   "\nRestarts may be missed: {both.join(" and ")} hours a day are unknown."
 }
@@ -240,7 +246,7 @@ fn side_by_side(take heading: List<Text>, compared: Comparison) -> Text {
     sides(compared, "COP for the rooms", side => cop(side.tally.rooms())),
   ]
 
-  figures(rows)
+  lay_out_table(rows)
 }
 
 fn sides(compared: Comparison, label: Str, cell: fn(Summary) -> Text) -> List<Text> {

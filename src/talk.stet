@@ -56,8 +56,8 @@ fn respond(request: Request, now: Int) -> Text {
   match request {
     :help => requests.help
     :status => status(saved, now)
-    :report(period) => pages.report(history.days(saved, period, now))
-    :days(period) => pages.diary(history.days(saved, period, now))
+    :report(period) => pages.for_report(history.days(saved, period, now))
+    :days(period) => pages.for_days(history.days(saved, period, now))
     :demand(period) => demand(saved, period, now)
     :compare => compare(saved, now)
     :compare_days(one, other) => compare_days(saved, one, other, now)
@@ -66,7 +66,7 @@ fn respond(request: Request, now: Int) -> Text {
     :forget(date) => forget_note(date)
     :notes => list_notes(saved)
     :correct(correction) => correct(correction)
-    :corrections => pages.list_corrections(saved.corrections.all().to_list())
+    :corrections => pages.for_corrections(saved.corrections.all().to_list())
     :uncorrect(number) => uncorrect(number)
     :calibrate(span) => calibrate(saved, span, now)
   }
@@ -75,17 +75,17 @@ fn respond(request: Request, now: Int) -> Text {
 fn status(saved: Frozen<State>, now: Int) -> Text {
   latest =
     store.read_state(saved, state => Sensor.all.map(sensor => (sensor, state.latest_sent(sensor))))
-  pages.status(latest, saved.threshold, now)
+  pages.for_status(latest, saved.threshold, now)
 }
 
 fn demand(saved: Frozen<State>, period: Period?, now: Int) -> Text {
   // The fit is given no stuck thermometer's day.
-  claim before pages.heat_demand(given) {
+  claim before pages.for_demand(given) {
     every day in given { day.summary.outdoor_course is :moving }
   }
 
   days = history.usable_days(saved, period, now)
-  "{pages.heat_demand(days)}{correction_warnings(saved, days)}"
+  "{pages.for_demand(days)}{correction_warnings(saved, days)}"
 }
 
 fn compare(saved: Frozen<State>, now: Int) -> Text {
@@ -115,7 +115,7 @@ fn compare(saved: Frozen<State>, now: Int) -> Text {
 fn compare_days(saved: Frozen<State>, one: Date, other: Date, now: Int) -> Text {
   // A table has the two days that were named, in similar weather that moved, and neither has a
   // note.
-  claim before pages.two_days(shown) {
+  claim before pages.for_compare_days(shown) {
     shown.before.date == min(one, other)
       and shown.after.date == max(one, other)
       and -100 <= shown.before.outdoor - shown.after.outdoor <= 100
@@ -133,11 +133,13 @@ fn compare_days(saved: Frozen<State>, one: Date, other: Date, now: Int) -> Text 
     return "error: {pages.why_no_pair(reason)}"
   }
 
-  "{pages.two_days(pair)}{correction_warnings(saved, [pair.before, pair.after])}"
+  "{pages.for_compare_days(pair)}{correction_warnings(saved, [pair.before, pair.after])}"
 }
 
 fn calibrate(saved: Frozen<State>, span: Span, now: Int) -> Text {
-  pages.offsets(store.read_state(saved, state => state.compare_pipes(span.from, span.end_by(now))))
+  pages.for_calibrate(
+    store.read_state(saved, state => state.calibrate(span.from, span.end_by(now)))
+  )
 }
 
 fn correction_warnings(saved: State, days: [HeatingDay]) -> Text {

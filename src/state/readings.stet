@@ -108,7 +108,7 @@ fn State.corrected_timeline(self, from: Int, to: Int) -> Timeline {
   Timeline(sensor => samples[Int(sensor)])
 }
 
-pub fn State.compare_pipes(self, from: Int, to: Int) -> Differences {
+pub fn State.calibrate(self, from: Int, to: Int) -> Differences {
   require from <= to
   claim if @is_valid() {
     every timeline: Timeline {
@@ -119,7 +119,7 @@ pub fn State.compare_pipes(self, from: Int, to: Int) -> Differences {
   }
 
   timeline = @corrected_timeline(from - calibration.settling_time, to)
-  found = calibration.compare_pipes(timeline, from, to, @threshold)
+  found = calibration.calibrate(timeline, from, to, @threshold)
   prove every other: Timeline {
     if @is_valid() and has_just(other, @readings, @corrections) {
       found.describes(other, from, to, @threshold)
