@@ -3,6 +3,7 @@ import ./house
 import ./pages
 import ./scenes/client { after_table }
 import ./sensors
+import ./state { Note }
 
 fn date(number: Int) -> Date { Date.from_day_number(20_000 + number) }
 
@@ -88,9 +89,16 @@ expect verdict_for([980, 980, 980, 980, 980]) == :unclear
 expect verdict_for([1020, 1020, 1020, 1020, 1020]) == :unclear
 expect verdict_for([500, 500, 500, 500, 1010]) == :unclear
 
+// Returns what `compare` prints under the line that names the change.
+fn before_and_after(take pairs: List<Pair>) -> Text {
+  page =
+    pages.for_compare([pages.Change { date: date(1), note: Note { text: "lower" }, pairs }], [])
+  page.strip_prefix("== {date(1)}  lower\n") else panic("the page begins with its note")
+}
+
 fn page_for(count: Size, watts_after: Int) -> Text {
   pair = Pair { before: day(0, -20), after: day(2, 30, watts_after) }
-  pages.before_and_after(Comparison(List.filled(count, pair)))
+  before_and_after(List.filled(count, pair))
 }
 
 test "the owner reads each side's own figures, and the verdict" {
@@ -104,8 +112,12 @@ test "the owner reads each side's own figures, and the verdict" {
 }
 
 // Five pairs of days, each of which has just these minutes.
+fn planned_pairs(before: [(house.Activity, Int)], after: [(house.Activity, Int)]) -> List<Pair> {
+  List.filled(5, Pair { before: planned_day(0, before), after: planned_day(2, after) })
+}
+
 fn compare_plans(before: [(house.Activity, Int)], after: [(house.Activity, Int)]) -> Comparison {
-  Comparison(List.filled(5, Pair { before: planned_day(0, before), after: planned_day(2, after) }))
+  Comparison(planned_pairs(before, after))
 }
 
 test "a change that only adds defrosts or standby made things worse" {
@@ -125,11 +137,11 @@ test "hot water has no say in the verdict" {
 }
 
 test "a comparison's figures are for one day, without hot water and less the defrosts" {
-  compared = compare_plans(
+  pairs = planned_pairs(
     [(:heating, 72), (:defrosting, 12)],
     [(:heating, 60), (:resting, 6), (:heating, 60), (:resting, 54), (:hot_water, 30)],
   )
-  expect pages.before_and_after(compared) == """
+  expect before_and_after(pairs) == """
     5 pairs of similar days  before  after
     outdoors °C                 5.0    5.0
     radiators °C               45.0   45.0
@@ -215,7 +227,7 @@ test "the weather alone never decides a verdict, and doesn't hide a change of 10
 
 fn page_of(before: Summary, after: Summary) -> Text {
   pair = Pair { before: heating_day(0, before), after: heating_day(2, after) }
-  pages.before_and_after(Comparison([pair]))
+  before_and_after([pair])
 }
 
 test "a day that's a tenth unknown doesn't look like a saving" {
@@ -289,8 +301,8 @@ test "whatever the verdict, a table warns just when a side averages half an hour
     after: day_with_gap(2, after, watts),
   })
 
-  expect warnings_in(pages.before_and_after(Comparison(pairs))) == line_about_gaps(gaps[..count])
-  expect warnings_in(pages.for_compare_days(pairs[0])) == line_about_gaps(gaps[..1])
+  expect warnings_in(before_and_after(pairs)) == line_about_gaps(gaps[..count])
+  expect warnings_in(pages.for_compare_days(pairs[0], [])) == line_about_gaps(gaps[..1])
 }
 
 // ## Two days that the owner picks
@@ -344,7 +356,7 @@ test "picked days' figures and COPs are for the rooms, as in any comparison" {
     (:resting, 54),
     (:hot_water, 30),
   ])
-  expect pages.for_compare_days(Pair { before, after }) == """
+  expect pages.for_compare_days(Pair { before, after }, []) == """
     day                      2024-10-04  2024-10-06
     outdoors °C                     5.0         5.0
     radiators °C                   45.0        45.0
@@ -358,7 +370,7 @@ test "picked days' figures and COPs are for the rooms, as in any comparison" {
 
 // Returns the two COPs in the table, and the line after it.
 fn cops_and_change(before: HeatingDay, after: HeatingDay) -> Text {
-  page = pages.for_compare_days(Pair { before, after })
+  page = pages.for_compare_days(Pair { before, after }, [])
   ending = page.cut_text("COP for the rooms").1 else panic("the table has that row")
   ending.words().list().join(" ")
 }
@@ -382,7 +394,7 @@ test "that line is right for a negative COP too" {
 
 // Returns the cells under the date of `shown`.
 fn column(shown: HeatingDay, beside: HeatingDay) -> List<Text> {
-  page = pages.for_compare_days(pick_pair([shown, beside], [], shown.date, beside.date))
+  page = pages.for_compare_days(pick_pair([shown, beside], [], shown.date, beside.date), [])
   from_right = if shown.date < beside.date { 1 } else { 0 }
   page.lines()[..7].map(line => "{line.words().list().reversed()[from_right]}")
 }

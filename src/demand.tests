@@ -57,11 +57,13 @@ test "a fit takes a span of 3 °C, and 1 W for each degree" {
 // These are the scattered days above, with 345 W for each 1,000.
 fn page_from(coldest: Int) -> Text {
   minutes = [5, 3, 4, 1, 2]
-  pages.for_demand(List.filled_by(5, day => HeatingDay {
+  days = List.filled_by(5, day => HeatingDay {
     date: Date.from_day_number(20_000 + day),
     outdoor: (coldest + day) * 100,
     summary: house.summarize([(:heating, minutes[day]), (:resting, 10 - minutes[day])]),
-  }))
+  })
+
+  pages.for_demand(days, [])
 }
 
 test "the owner reads the fit, with a warning if no day was as cold as -10 °C" {

@@ -1,4 +1,6 @@
-// Words the figures for the owner to read. A page is named for the command that it answers.
+// Words the reply to each command that reads the notebook, from its first line to its last warning.
+// A page is named for the command that it answers.
+import time { Date }
 import unicode
 import ./calendar
 import ./calibration { Differences }
@@ -8,10 +10,12 @@ import ./demand
 import ./heating_days { HeatingDay }
 import ./modes { Mode, Threshold }
 import ./sensors { Sample, Sensor }
+import ./state { Note }
 import ./summary { Average, Day, Summary }
 import ./tally { Totals }
 
 const no_readings: Str = "There are no readings yet."
+const no_notes: Str = "No settings change has been noted."
 
 fn fixed(number: F64, places: Int) -> Text { number.round_to(places).to_fixed(places) }
 
@@ -36,7 +40,7 @@ fn lay_out_table(rows: [List<Text>]) -> Text {
   unicode.format_table(rows, alignments).trim_end()
 }
 
-// ## Sensors
+// ## Sensors and their corrections
 
 pub fn for_status(latest: [(Sensor, Sample?)], threshold: Threshold, now: Int) -> Text {
   rows = latest.map(((sensor, sample)) => status_row(sensor, sample, now))
@@ -136,17 +140,21 @@ pub fn for_days(days: [Day]) -> Text {
 // Dutch heating systems are sized for this outdoor temperature.
 const design_degrees = -10.0
 
-pub fn for_demand(days: [HeatingDay]) -> Text {
+pub fn for_demand(days: [HeatingDay], corrections: [(Int, Correction)]) -> Text {
+  with_warnings(describe_fit(days), days, corrections)
+}
+
+fn describe_fit(days: [HeatingDay]) -> Text {
   points = days.map(day => demand.Point { outdoor: day.outdoor, watts: day.demand_watts() })
   fit = demand.fit(points) catch reason { return why_no_fit(reason) }
   design_kw = fixed(fit.watts_at(design_degrees) / 1000.0, 1)
-  warning = if fit.coldest > design_degrees { " (colder than any day measured)" } else { "" }
+  caveat = if fit.coldest > design_degrees { " (colder than any day measured)" } else { "" }
 
   """
     Fitted to {fit.days} heating days, from {fixed(fit.coldest, 1)} to {fixed(fit.warmest, 1)} °C outdoors
     Heat loss: {fixed(fit.watts_per_degree, 0)} W for each degree colder
     No heating needed above: {fixed(fit.balance, 1)} °C
-    Needed at {design_degrees} °C: {design_kw} kW{warning}
+    Needed at {design_degrees} °C: {design_kw} kW{caveat}
     The temperature explains {fixed(100.0 * fit.explained, 0)}% of the variation between days.
     """
 }
@@ -162,11 +170,31 @@ fn why_no_fit(reason: demand.NoFit) -> Text {
 
 // ## Settings
 
-pub fn before_and_after(compared: Comparison) -> Text {
-  if compared.pair_count == 0 {
+pub fn for_notes(notes: [(Date, Note)]) -> Text {
+  if notes.is_empty() { return no_notes }
+  notes.map(((date, note)) => note_line(date, note)).join("\n")
+}
+
+fn note_line(date: Date, note: Note) -> Text { "{date}  {note.text}" }
+
+// A noted change, and the days on either side of it that were paired.
+pub data Change { date: Date, note: Note, pairs: List<Pair> }
+
+pub fn for_compare(changes: [Change], corrections: [(Int, Correction)]) -> Text {
+  if changes.is_empty() { return no_notes }
+  sections = changes.map(change => {
+    "== {note_line(change.date, change.note)}\n{before_and_after(change.pairs, corrections)}"
+  })
+
+  sections.join("\n")
+}
+
+fn before_and_after(pairs: [Pair], corrections: [(Int, Correction)]) -> Text {
+  if pairs.is_empty() {
     return "No heating days before and after it had similar weather."
   }
 
+  compared = Comparison(pairs)
   how_many = compared.pair_count.with_noun("pair", "pairs")
   heading: List<Text> = ["{how_many} of similar days", "before", "after"]
   score = "The COP rose in {compared.gains} pairs, and fell in {compared.losses}."
@@ -177,10 +205,11 @@ pub fn before_and_after(compared: Comparison) -> Text {
     :unclear => "No clear difference. {score}"
   }
 
-  "{side_by_side(heading, compared)}\n{verdict}{unknown_time_warning(compared)}"
+  page = "{side_by_side(heading, compared)}\n{verdict}"
+  with_warnings(page, comparison.paired_days(pairs), corrections, compared)
 }
 
-pub fn for_compare_days(pair: Pair) -> Text {
+pub fn for_compare_days(pair: Pair, corrections: [(Int, Correction)]) -> Text {
   heading: List<Text> = ["day", "{pair.before.date}", "{pair.after.date}"]
 
   // The COPs are rounded first, so that this line agrees with the table above it.
@@ -194,15 +223,17 @@ pub fn for_compare_days(pair: Pair) -> Text {
   }
 
   compared = Comparison([pair])
-  "{side_by_side(heading, compared)}\nThe COP {change}.{unknown_time_warning(compared)}"
+  page = "{side_by_side(heading, compared)}\nThe COP {change}."
+  with_warnings(page, [pair.before, pair.after], corrections, compared)
 }
 
 fn rooms_cop(day: HeatingDay) -> Int {
   rounded_cop(day.summary.tally.rooms()) else panic("the compressor runs on a heating day")
 }
 
-pub fn why_no_pair(reason: NoPair) -> Text {
-  match reason {
+// This is the reply instead, if the two days can't be compared.
+pub fn for_refused_days(reason: NoPair) -> Text {
+  why: Text = match reason {
     :settings_changed(date) => "the settings changed on {date}"
     :not_a_heating_day(date) => "{date} isn't a heating day"
     :different_weather(gap) => {
@@ -210,21 +241,8 @@ pub fn why_no_pair(reason: NoPair) -> Text {
       "those days were {hundredths(gap)} °C apart outdoors, and the limit is {limit} °C"
     }
   }
-}
 
-// A warning begins with a line break, since it's added to the end of a page.
-fn unknown_time_warning(compared: Comparison) -> Text {
-  if not compared.may_miss_restarts() { return "" }
-  both = [compared.before, compared.after].map(
-    side => fixed(F64(side.tally.unknown_seconds) / F64(compared.pair_count) / 3600.0, 1)
-  )
-  "\nRestarts may be missed: {both.join(" and ")} hours a day are unknown."
-}
-
-pub fn warnings(partial_corrections: [Int]) -> Text {
-  partial_corrections
-    .map(number => "\nCorrection {number} covers only part of these days.")
-    .join("")
+  "error: {why}"
 }
 
 fn side_by_side(take heading: List<Text>, compared: Comparison) -> Text {
@@ -251,4 +269,30 @@ fn side_by_side(take heading: List<Text>, compared: Comparison) -> Text {
 
 fn sides(compared: Comparison, label: Str, cell: fn(Summary) -> Text) -> List<Text> {
   [label, cell(compared.before), cell(compared.after)]
+}
+
+// ## Warnings
+
+// Adds every warning about the days that a page goes by, each on a line, and in this order. Only a
+// comparison has the one about restarts.
+fn with_warnings(
+  take page: Text,
+  days: [HeatingDay],
+  corrections: [(Int, Correction)],
+  compared: Comparison? = none,
+) -> Text {
+  var lines: List<Text> = [page]
+  if compared is some(both) and both.may_miss_restarts() { lines.push(restart_warning(both)) }
+  for number in heating_days.partial_corrections(days, corrections) {
+    lines.push("Correction {number} covers only part of these days.")
+  }
+
+  lines.join("\n")
+}
+
+fn restart_warning(compared: Comparison) -> Text {
+  both = [compared.before, compared.after].map(
+    side => fixed(F64(side.tally.unknown_seconds) / F64(compared.pair_count) / 3600.0, 1)
+  )
+  "Restarts may be missed: {both.join(" and ")} hours a day are unknown."
 }

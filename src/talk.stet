@@ -1,4 +1,5 @@
 // Handles one of the owner's connections. A request is a line, and a reply ends with an empty line.
+// A change gets a short `ok` or `error:` from here, and pages.stet words whatever is read.
 import error
 import net
 import time { Date }
@@ -6,9 +7,8 @@ import server/listener
 import server/rules
 import server/store
 import ./calendar { Period, Span }
-import ./comparison { Comparison }
+import ./comparison
 import ./correcting { Correction }
-import ./heating_days { HeatingDay }
 import ./history
 import ./modes { Threshold }
 import ./pages
@@ -17,7 +17,6 @@ import ./sensors { Sensor }
 import ./state { State, database }
 
 const max_line_size = 4_096
-const no_notes: Str = "No settings change has been noted."
 
 pub const options: listener.Options = listener.Options {
   idle_timeout: 10m,
@@ -64,9 +63,9 @@ fn respond(request: Request, now: Int) -> Text {
     :threshold(watts) => set_threshold(watts)
     :note(date, text) => add_note(date, text)
     :forget(date) => forget_note(date)
-    :notes => list_notes(saved)
+    :notes => pages.for_notes(saved.notes.all().to_list())
     :correct(correction) => correct(correction)
-    :corrections => pages.for_corrections(saved.corrections.all().to_list())
+    :corrections => pages.for_corrections(corrections_in(saved))
     :uncorrect(number) => uncorrect(number)
     :calibrate(span) => calibrate(saved, span, now)
   }
@@ -80,12 +79,11 @@ fn status(saved: Frozen<State>, now: Int) -> Text {
 
 fn demand(saved: Frozen<State>, period: Period?, now: Int) -> Text {
   // The fit is given no stuck thermometer's day.
-  claim before pages.for_demand(given) {
+  claim before pages.for_demand(given, _) {
     every day in given { day.summary.outdoor_course is :moving }
   }
 
-  days = history.usable_days(saved, period, now)
-  "{pages.for_demand(days)}{correction_warnings(saved, days)}"
+  pages.for_demand(history.usable_days(saved, period, now), corrections_in(saved))
 }
 
 fn compare(saved: Frozen<State>, now: Int) -> Text {
@@ -100,22 +98,22 @@ fn compare(saved: Frozen<State>, now: Int) -> Text {
     every day in given { day.summary.outdoor_course is :moving }
   }
 
-  changes = saved.notes.all().keys()
-  if changes.is_empty() { return no_notes }
+  dates = saved.notes.all().keys()
+
+  // Without a note, there's no need to go through the days.
+  if dates.is_empty() { return pages.for_compare([], []) }
   days = history.usable_days(saved, none, now)
-  sections = saved.notes.all().to_list().map(((date, note)) => {
-    pairs = comparison.pairs_around(days, changes, date)
-    warnings = correction_warnings(saved, comparison.paired_days(pairs))
-    "== {date}  {note.text}\n{pages.before_and_after(Comparison(pairs))}{warnings}"
+  changes = saved.notes.all().to_list().map(((date, note)) => {
+    pages.Change { date, note, pairs: comparison.pairs_around(days, dates, date) }
   })
 
-  sections.join("\n")
+  pages.for_compare(changes, corrections_in(saved))
 }
 
 fn compare_days(saved: Frozen<State>, one: Date, other: Date, now: Int) -> Text {
   // A table has the two days that were named, in similar weather that moved, and neither has a
   // note.
-  claim before pages.for_compare_days(shown) {
+  claim before pages.for_compare_days(shown, _) {
     shown.before.date == min(one, other)
       and shown.after.date == max(one, other)
       and -100 <= shown.before.outdoor - shown.after.outdoor <= 100
@@ -130,21 +128,18 @@ fn compare_days(saved: Frozen<State>, one: Date, other: Date, now: Int) -> Text 
   days = history.usable_days(saved, Period { first: one, last: one }, now)
     + history.usable_days(saved, Period { first: other, last: other }, now)
   pair = comparison.pick_pair(days, saved.notes.all().keys(), one, other) catch reason {
-    return "error: {pages.why_no_pair(reason)}"
+    return pages.for_refused_days(reason)
   }
 
-  "{pages.for_compare_days(pair)}{correction_warnings(saved, [pair.before, pair.after])}"
+  pages.for_compare_days(pair, corrections_in(saved))
 }
 
 fn calibrate(saved: Frozen<State>, span: Span, now: Int) -> Text {
-  pages.for_calibrate(
-    store.read_state(saved, state => state.calibrate(span.from, span.end_by(now)))
-  )
+  found = store.read_state(saved, state => state.calibrate(span.from, span.end_by(now)))
+  pages.for_calibrate(found)
 }
 
-fn correction_warnings(saved: State, days: [HeatingDay]) -> Text {
-  pages.warnings(heating_days.partial_corrections(days, saved.corrections.all().to_list()))
-}
+fn corrections_in(saved: State) -> List<(Int, Correction)> { saved.corrections.all().to_list() }
 
 fn set_threshold(watts: Threshold) -> Text {
   database.change(rules.no_caller(), (state, _) => state.set_threshold(watts))
@@ -159,12 +154,6 @@ fn add_note(date: Date, text: Text) -> Text {
 fn forget_note(date: Date) -> Text {
   was_there = database.change(rules.no_caller(), (state, _) => state.forget_note(date))
   if was_there { "ok" } else { "error: {date} has no note" }
-}
-
-fn list_notes(saved: State) -> Text {
-  notes = saved.notes.all().to_list()
-  if notes.is_empty() { return no_notes }
-  notes.map(((date, note)) => "{date}  {note.text}").join("\n")
 }
 
 fn correct(correction: Correction) -> Text {
