@@ -75,6 +75,11 @@ fn State.corrected_samples(self, sensor: Sensor, from: Int, to: Int) -> List<Sam
     .values()
     .filter(correction => correction.sensor == sensor and correction.span.has_any(wanted))
 
+  // Without this step, the lemmas below take the prover a long search.
+  prove every correction in nearby {
+    any number: Int { @corrections.row(number) == correction }
+  }
+
   // This spares `first_hour` from reading all of a long log that was dropped.
   whole_drop = nearby.first_where(one => one.adjustment is :drop and one.span.has_all(wanted))
   if whole_drop is some(dropped) {
