@@ -1,21 +1,24 @@
 # Heat Pump Season Notebook
 
-A server that joins separate heat and electricity readings, to measure a home heat pump's real efficiency and learn how much warmth the house needs. Sensors send their readings over UDP. You note each change to the settings, and it tells you whether the change helped.
+This server tells you whether a change to your heat pump's settings, such as cooler radiators, has helped. Your sensors send it water flow, temperatures and electricity use over UDP. From those it works out the COP, which is the heat delivered per unit of electricity, counts needless restarts, and learns how much warmth the house needs. You note each change, and it compares the days before and after it in similar weather.
+
+It hasn't been tried on a real heat pump, so read [its limits](#limits) and [what's proved](#whats-proved-and-whats-only-tested) before you rely on it.
 
 ## Try it
-Build it with `stet build`, and start it:
+Build it and start it, in bash:
 
+    stet build
     export SENSOR_TOKEN=only-for-this-demo
     tmp/main --sensors 127.0.0.1:7300 --port 7301 --data tmp/demo &
 
-Once it says that it's ready, fill it with six weeks of a made-up row house, and ask:
+It warns about `DATA_THERE` and `BACKUP_SENT`, which [only matter for real data](#starting-the-server). Once it says that it's ready, fill it with the last six weeks of a made-up row house, and ask:
 
     demo/house.py 7300 7301
     demo/ask.py 7301 report
     demo/ask.py 7301 demand
     demo/ask.py 7301 compare
 
-The last one prints this, with a date three weeks ago:
+The last command prints this, though the date and the last digits depend on when you run it:
 
     == 2026-12-18  radiators from 50 to 40 °C
     16 pairs of similar days  before  after
@@ -27,9 +30,23 @@ The last one prints this, with a date three weeks ago:
     COP for the rooms           2.87   3.49
     It helped. The COP rose in 16 pairs, and fell in 0.
 
-For a real house, choose a random token of 16 characters or more with no spaces, a new data folder, and `--sensors 0.0.0.0:7300`. The token isn't encrypted, so keep that port on your own network.
+For a first look at a change, or at several together, you can also pick two days. That gives the same kind of table and says how far the COP moved, but gives no verdict. With GNU `date`, this picks two mild days of the demo:
 
-## Sensors
+    demo/ask.py 7301 compare $(date -uI -d '38 days ago') $(date -uI -d '11 days ago')
+
+## Use it for your own house
+
+### Starting the server
+Choose a new data folder, a random token of 16 characters or more with no spaces, and `--sensors 0.0.0.0:7300`. The token isn't encrypted, so keep that port on your own network. Two settings answer the warnings that you see at a start:
+- **Set `DATA_THERE=1` after the first start.** The server then refuses to start if its data is missing, where a mistyped folder would otherwise give you an empty notebook.
+- **`BACKUP_SENT` is about backups,** which the server doesn't make by itself. If you send them with the script from `stet deploy backup`, set it to the folder where that writes its receipt. If you make your own, or need none, set it to `none`.
+
+### Upgrading
+Copy the data folder first if you may go back. Any earlier release's notebook opens, but a release without `correct` refuses the data once you've made a correction. A release that doesn't notice a stuck outdoor thermometer refuses it once its hours have been summarized again, which happens in the first few minutes, and makes reports slower meanwhile.
+
+### Sending readings
+You need six sensors. Each can report at its own rate, and a reading stands until the next or until its time is up. Every 10 to 30 seconds is enough to catch a defrost.
+
 | Name | Measures | Range | A reading stands for |
 |-|-|-|-|
 | `flow` | the water through the heat pump | 0 to 200 L/min | 2 minutes |
@@ -39,38 +56,22 @@ For a real house, choose a random token of 16 characters or more with no spaces,
 | `electricity` | all that the heat pump draws | 0 to 30,000 W | 2 minutes |
 | `outdoor` | the air outside | -50 to 60 °C | 30 minutes |
 
-Each can report at its own rate, and a reading stands until the next or until its time is up. Every 10 to 30 seconds is enough to catch a defrost.
-
-Before you install them:
-- **Sensors must keep reporting at rest.** One that falls silent makes the pause unknown, which hides its needless restart. A meter's -0.4 W is refused, so have it send 0.
-- **The third thermometer is needed,** on the radiators' pipe, to tell the rooms from the tank. Without it, every second is unknown.
-- **It has to follow the supply within 3 °C** while the rooms are heated. One that lags by a minute, or reads low, turns room heating into hot water and hides needless restarts.
-- **The supply's and the return's thermometers are taken to agree.** An offset of 0.3 °C can move the COP by a tenth of its value, so [find it and correct it](#correcting-a-sensor).
-- **A heater in the tank may count as room heating,** if it's on the same meter. That lowers the COP for the rooms, and counts as a start.
-- **Cooling counts as defrosting,** and is subtracted from the heat.
-- **The heat formula is for plain water,** with no glycol.
-
-A datagram has the token, and then lines of `NAME VALUE [UNIX_SECONDS]`. A reading without a time is dated when it arrives, however slow the disk is. One with a time may come late, twice or out of order, so you can load old logs too. In bash:
+A datagram has the token, and then lines of `NAME VALUE [UNIX_SECONDS]`. A reading without a time is dated when it arrives. One with a time may come late, twice or out of order, so you can load old logs too.
 
     echo "$SENSOR_TOKEN outdoor 4.5" > /dev/udp/127.0.0.1/7300
     demo/ask.py 7301 status
 
 | Reply | Meaning |
 |-|-|
-| `ok 3` | All three readings are on disk, with the values that you sent |
-| `ok 2 refused 1 line 3 out_of_range` | The good lines are on disk, and it names the first bad one. The other reasons are `malformed`, `unknown_sensor`, `too_early`, `in_the_future` and `conflict` |
-| `retry` | Saving failed, so send it again |
-| nothing | The token is wrong, a datagram was lost, or too many are waiting for the disk |
+| `ok 3` | All three readings are on disk. |
+| `ok 2 refused 1 line 3 out_of_range` | The good lines are on disk, and it names the first bad one. The other reasons are `malformed`, `unknown_sensor`, `too_early`, `in_the_future` and `conflict`. |
+| `retry` | Saving failed, so send it again. |
+| nothing | The token is wrong, a datagram was lost, or too many are waiting for the disk. |
 
-A sensor has one value for a second, rounded to hundredths. The same value again is `ok`. A different one is a `conflict`, and the first is kept, also within one datagram and for readings without a time.
+A sensor has one value for a second, rounded to hundredths. The same value again is `ok`. A different one is a `conflict`, and the first is kept.
 
-So check a log's units before you load it, since you can't send it again:
-- **[`correct`](#correcting-a-sensor) can mend `flow` or `electricity` in a multiple of its unit,** such as kW (`times 1000`), L/s (`times 60`) or m³/h (`times 16.667`). That's only for the lines that were saved. A value outside the sensor's range is refused, as most are in L/h.
-- **Temperatures in °F or kelvin must be converted to °C before you send them.** `correct` can only add up to 20 degrees to a thermometer, in either direction.
-- **A dropped span can't be refilled.** A `drop` keeps what was sent, so the right value for the same second is a `conflict`, and one for any other second of the span is dropped too.
-
-## Commands
-Connect to `--port` from the same machine, which needs no sign-in. A command is one line, and its reply ends with an empty line. A date is `2027-01-31`, `today` or `yesterday`, in Dutch time.
+### Asking
+Connect to `--port` from the same machine, as demo/ask.py does. It needs no sign-in. A command is one line, and its reply ends with an empty line. A date is `2027-01-31`, `today` or `yesterday`, in Dutch time.
 
     status              each sensor's latest reading
     report [FROM [TO]]  efficiency and restarts: ever, on one day, or from one day to another
@@ -82,139 +83,106 @@ Connect to `--port` from the same machine, which needs no sign-in. A command is 
     compare             before and after each noted change, in similar weather
     compare DATE DATE   two days that you pick, in similar weather
     threshold WATTS     set the electricity use from which the compressor counts as running
-    correct SENSOR FROM TO add DEGREES
-                        mend a thermometer's readings
-    correct SENSOR FROM TO times FACTOR
-                        mend the readings of flow or electricity
-    correct SENSOR FROM TO drop
-                        count a sensor's readings as never sent
+    correct SENSOR FROM TO add DEGREES | times FACTOR | drop
+                        mend a sensor's readings, or count them as never sent
     corrections         list the corrections
     uncorrect NUMBER    remove a correction
     calibrate FROM TO   how far the pipes disagree while the water circulates in standby
 
-## Comparing two days
-For a first look at a change, or at several together, pick a day of each setting:
-
-    demo/ask.py 7301 compare 2026-01-02 2026-01-06
-
-    day                      2026-01-02  2026-01-06
-    outdoors °C                     5.0         5.0
-    radiators °C                   50.0        40.0
-    heat kWh a day                99.36       99.36
-    electricity kWh a day         39.74       33.12
-    needless restarts a day         0.0         0.0
-    COP for the rooms              2.50        3.00
-    The COP rose by 0.50.
-
-The dates may come in either order, with any notes between them. One pair gets no verdict. You get an `error:` that says why, unless:
-- Both are [heating days](#what-the-figures-mean), and neither has a note.
-- Their mean outdoor temperatures are at most 1 °C apart, since milder weather alone raises the COP. `days` lists each day's.
-
-## Correcting a sensor
-To find a thermometer's offset, let the water circulate with the compressor off for half an hour. The pipes should then agree. Ask how far they didn't:
+### Correcting a sensor
+This example needs your own readings and dates, since the demo's water never circulates at rest. To find a thermometer's offset, let the water circulate with the compressor off for half an hour, and ask how far the pipes disagreed:
 
     demo/ask.py 7301 calibrate 2026-01-15T01:00 2026-01-15T01:30
 
-    Seconds counted: 1200
-    return_pipe minus supply_pipe: 0.50 °C
-    radiator_pipe minus supply_pipe: -0.25 °C
-
-Add the opposite of each difference, from the day that the thermometer was installed:
+If it says `return_pipe minus supply_pipe: 0.50 °C`, add the opposite, from the day that the thermometer was installed:
 
     demo/ask.py 7301 correct return_pipe 2026-01-01 onward add -0.5
-    demo/ask.py 7301 correct radiator_pipe 2026-01-01 onward add 0.25
 
-`calibrate` goes by the corrected readings, so it now shows 0.00 for both. Its span is 48 hours at most. A second counts if it's past, and if it and the 600 seconds before it are all standby with a flow above 0.
-
-A correction applies to the sensor's readings that are dated in its span, including those that arrive later. It's answered with `ok` and its number once it's on disk. Repeating it gives the same number, and no number is used again.
-- **FROM and TO** are each a date, or a Dutch minute such as `2026-01-15T01:30`. A TO date is included whole, and a TO minute is left out. A minute that comes twice means the first, and one that the clock skips is refused. FROM is from 2010 until now. TO may be in the future, or `onward`.
-- **`add`** is for the four thermometers, from -20 to 20, with two decimals at most.
-- **`times`** is for `flow` and `electricity`, from 0.001 to 1000, with three decimals at most. The product is rounded to hundredths, and an exact half goes up. A log in kW takes `times 1000`, though it was saved only to the nearest 10 W.
-- **`drop`** makes a reading count as never sent, as for a stuck flow meter's hours. So does a corrected value outside its sensor's range.
-
-A `drop` may overlap anything, and wins. Otherwise, two corrections of one sensor can't share a second, so to change one, `uncorrect` it first.
-
-Every figure goes by the corrected readings, at once. After a long span is corrected, reports are slower for a minute or two. What was sent is kept, so `uncorrect` undoes a correction exactly, and `status` and `conflict` go by the values that were sent.
-
-A correction can itself look like a gain. So if an `add` or a `times` has some but not all of the paired days' seconds, `compare` adds `Correction 1 covers only part of these days.` at the end, with or without dates. It can also bend a fit, so `demand` ends with the same warning, even after `No fit`, going by the heating days of the period that you asked for.
-
-A notebook from a release without `correct` opens with no corrections. Once you've made one, that release refuses the data, so copy the folder first if you may go back.
-
-A notebook from a release that doesn't notice a stuck outdoor thermometer opens too, and reports are slower for the first few minutes, while its hours are summarized again. That release then refuses the data, so copy the folder first here as well.
+Every figure then goes by the corrected readings, including those that arrive later. What was sent is kept, so `uncorrect` undoes a correction exactly.
+- FROM and TO are each a date or a minute, and a correction's TO may be `onward`. A TO date is included whole, and a TO minute is left out.
+- `add` is for the thermometers, from -20 to 20, with two decimals at most.
+- `times` is for `flow` and `electricity`, from 0.001 to 1000, with three decimals at most. The product is rounded to hundredths, and an exact half goes up.
+- `drop` makes a reading count as never sent, and so does a corrected value outside its sensor's range.
+- A `drop` may overlap anything, and wins. Other corrections of one sensor can't share a second, so to change one, `uncorrect` it first.
+- `calibrate` takes 48 hours at most. It counts a past second if that and the 600 before it are all standby with a flow above 0.
 
 ## What the figures mean
-Heat is flow × (supply − return) × 4.14 kJ for each litre and degree. The COP is heat delivered per unit of electricity, and the COP "for the rooms" covers everything but hot water, so the rooms bear all defrosting and standby. Each second gets the first of these that fits:
+Heat is flow × (supply − return) × 4.14 kJ for each litre and degree. The COP "for the rooms" covers everything but hot water, so the rooms bear all defrosting and standby. Each second gets the first of these modes that fits:
 
-1. **Unknown,** if any sensor but `outdoor` has no reading that stands, or the electricity meter's is a 0 W that isn't believed.
-2. **Standby,** if it draws less than the threshold. That's 200 W until you change it, and a change applies to the past too.
-3. **Defrost,** if water flows, and leaves at least 0.5 °C colder than it came.
-4. **Hot water,** if the radiators' pipe is more than 3 °C from the supply. The two are also compared as they stood at the older of their latest readings, if both had a value then, and the smaller difference counts. So if both say 30 °C, and the supply says 50 °C ten seconds later, it's room heating until the radiators' pipe reports again.
-5. **Room heating.**
+1. It's **unknown** if any sensor but `outdoor` has no reading that stands, or the meter's is a 0 W that isn't believed.
+2. It's **standby** if the heat pump draws less than the threshold. That's 200 W until you change it, and a change applies to the past too.
+3. It's a **defrost** if water flows, and leaves at least 0.5 °C colder than it came.
+4. It's **hot water** if the radiators' pipe is more than 3 °C from the supply. They're also compared as they stood at the older of their latest readings, if both had a value then, and the smaller difference counts.
+5. Otherwise it's **room heating.**
 
-A meter that's stuck at 0 W would make the heat look free. So a reading of exactly 0 W, after rounding to hundredths, *isn't believed* if both of these hold:
-- In the reading's own second, the flow, the supply and the return each have a value, and the water carries at least 1,000 W of heat, in either direction.
-- The meter has no reading above 0 W dated 1 to 180 seconds before it. This spares a meter that really shows 0 W at rest, while the last heat runs out after a stop.
+A meter that's stuck at 0 W would make the heat look free. So a 0 W *isn't believed* if the water is known to carry at least 1,000 W in that second, in either direction, and the meter has no reading above 0 W from 1 to 180 seconds before it.
 
-Such a reading is still confirmed and kept, and `status` shows it. The rule has its limits: the first three minutes still count, and a meter that's stuck at another value, or a stuck flow meter, isn't noticed.
+A restart is *needless* if the compressor rested for under 15 minutes between two spells of room heating.
 
-A restart is *needless* if the compressor rested for under 15 minutes between two spells of room heating. Unknown time can hide one, so if either side's days average 1,800 unknown seconds or more, `compare` adds this line, with the earlier side first:
+`demand` and `compare` use only *heating days*. Those are finished days with at least an hour of room heating, at a COP of 0.5 or more, on which the mode and the outdoor temperature were each known 90% of the time. The outdoor temperature also has to move during the day, or its thermometer is taken to be stuck.
 
-    Restarts may be missed: 0.0 and 1.3 hours a day are unknown.
+Milder weather alone raises the COP, so `compare` sets two heating days side by side only if their mean outdoor temperatures are at most 1 °C apart, and neither has a note. With no dates, it pairs the closest first, and ignores the rest. Warnings may follow, in this order:
+- `Restarts may be missed` means that one side averages half an hour or more of unknown time a day, which can hide them.
+- `Correction 1 covers only part of these days` means that an `add` or a `times` has some but not all of their seconds. That can look like a gain, or bend a fit, so `demand` says it too.
 
-It follows the verdict, or the line about two picked days' COP, and comes before any warning about a correction.
+## Limits
+Your installation has to meet these:
+- **Sensors must keep reporting at rest.** Silence makes the pause unknown, which hides its needless restart. A meter's -0.4 W is refused, so have it send 0.
+- **The threshold has to be above what the heat pump draws at rest,** or no pause is seen.
+- **The radiators' pipe needs its thermometer.** Without it, every second is unknown. One that lags by a minute, or reads over 3 °C low, turns room heating into hot water and hides needless restarts.
+- **The supply's and the return's thermometers are taken to agree.** An offset of 0.3 °C can move the COP by a tenth of its value, so [correct it](#correcting-a-sensor).
+- **The water has to be plain,** since the heat formula doesn't allow for glycol.
 
-`demand` and `compare` use *heating days*: finished days with at least an hour of room heating, at a COP of 0.5 or more, on which the mode and the outdoor temperature were each known 90% of the time.
+These can mislead you:
+- **A heater in the tank may count as room heating,** if it's on the same meter. That lowers the COP for the rooms, and counts as a start.
+- **Cooling counts as defrosting,** and is subtracted from the heat.
+- **The restart into a defrost of under 90 seconds can count as needless.**
+- **A meter that's stuck at 0 W still adds some free heat,** in its first three minutes, and a little at each start, since a zero that's read at rest stands into the run.
+- **Other stuck sensors aren't noticed.** That goes for a meter at another value, a flow meter, and an outdoor thermometer that sticks for part of a day, or jitters. You can `drop` those hours.
 
-A stuck outdoor thermometer would make milder days look similar. So a day isn't a heating day if its outdoor temperature, after corrections, has the same value in every second in which it's known. `report` and `days` still show it. The rule has its limit: a thermometer that sticks for part of a day, or jitters, isn't noticed.
+Check a log's units before you load it, since you can't send it again:
+- **`times` can mend `flow` or `electricity` in a multiple of its unit,** such as kW (`times 1000`), L/s (`times 60`) or m³/h (`times 16.667`). A log in kW is saved only to the nearest 10 W, and a value outside the sensor's range isn't saved at all, as most in L/h aren't.
+- **Convert °F or kelvin to °C before you send them,** since `add` moves a temperature by 20 degrees at most.
+- **A dropped span can't be refilled.** The right value for the same second is a `conflict`, and one for any other second of the span is dropped too.
 
-With no dates, `compare` pairs days from before and after a change whose mean outdoor temperatures are at most 1 °C apart, closest first, and ignores the rest.
+Reports are slower for a while after `threshold`, or after a long span is corrected, while the hours that it affects are summarized again. With a year or two of readings, that takes minutes.
 
-## What's proved, and what's tested
-Proved, from the saved readings and corrections to each day's totals (`State.summarize`):
-- The readings that count are just the corrected ones, by the rules for `add`, `times` and `drop` above.
-- A sensor's value in a second is its latest reading, for as long as the table above says. A second is measured exactly when all five indoor sensors have one, and the meter's is believed.
-- A second in which a disbelieved 0 W stands is unknown, and adds no heat or electricity to any total.
-- Every second is counted once, as unknown or in the mode that the list above gives it.
-- Heat follows the formula above. Heat and electricity are added up over the same seconds, which are the measured ones, and go to their second's mode.
-- A second of defrosting lowers the heat, overall and for the rooms, by the heat that it took back.
-- The totals, with those for starts and temperatures, depend only on the corrected readings and on the threshold. So it doesn't matter when or in what order readings and corrections were saved, or whether a correction was made and removed. Of two that conflict, though, only the first is saved.
-- The totals say that the outdoor temperature moved exactly when, by the corrected readings, it had two different values in their seconds.
-- The summary that's saved for each hour, to make reports fast, is never out of date.
+## What's proved, and what's only tested
+The proofs take the store's tables on trust, and say nothing about a call that panics.
+
+### The figures
+These are proved, from the saved readings and corrections to each day's totals:
+- The readings that count are just the corrected ones, and each stands until the next, or for as long as the table says.
+- Every second is counted once, in the mode that the list gives it or as unknown.
+- Heat follows the formula, and what a defrost takes back is subtracted.
+- Heat and electricity are added up over the same seconds, the measured ones, so a disbelieved 0 W adds neither.
 - There are never more needless restarts than starts.
+- The totals say that the outdoor temperature moved exactly when it had two different values.
+- The totals depend only on the corrected readings and the threshold, whatever order those were saved in. Of two that conflict, though, only the first is saved.
+- The summary that's saved for each hour, to make reports fast, is never out of date. That proof starts from an empty notebook, and nothing checks it at run time.
 
-Proved, of what else goes by the corrected readings:
-- The search for where a report with no dates begins finds the hour of the first reading that counts.
-- `calibrate` counts a second of its span exactly when that second and the 600 before it are all standby with a flow above 0. It adds up both differences over those seconds.
+It's also proved that `calibrate` adds up just the seconds that its rule counts, and that the search for where a report begins finds the hour of the first reading that counts.
 
-Proved, of `demand` and both forms of `compare`:
-- A day is fitted or paired only if its totals say that the outdoor temperature moved.
+What makes a start, which starts are needless, which seconds make up a day, a period or a span, and that `calibrate` stops at the present are only tested. So is everything from the days' totals to the printed page, including the COPs, the fit, the verdict and the warnings.
 
-Proved, of `compare` with no dates:
-- Paired days are at most 1 °C apart, each by its own mean over at least 90% of its time.
-- They lie on either side of the change, with no other noted change on or between them.
+### The comparisons
+These are proved:
+- A day is paired or fitted only if its totals say that the outdoor temperature moved.
+- Compared days are at most 1 °C apart outdoors, each by its own mean.
+- With no dates, each mean covers at least 90% of its day, and a pair lies on either side of the change, with no other note on or between its days.
+- With dates, the table has the two days that you named, the earlier first, and neither has a note. Once they're looked up, two heating days are refused only for a note or the weather.
 
-Proved, of `compare DATE DATE`:
-- A table is made only of the two days that you named, with the earlier first. Their mean outdoor temperatures are at most 1 °C apart, and neither has a note.
-- Two heating days are refused only for a note or the weather. Looking up the days and their notes is only tested.
+The other rules for heating days are only tested. So are looking up the days and their notes, that every heating day is used, that similar days do get paired and none twice, and that a day's column is the same beside any day.
 
-Proved, of what's saved:
-- Recording a reading adds it, unless its sensor has one for that second. No change alters or removes a saved reading, which is also checked at run time, on every save.
-- Once a datagram is recorded, every line that counts as `ok` is in the notebook with its value. A line with a valid sensor, value and time is refused only if that sensor has another value for that second.
-- Adding a note overwrites none, and forgetting one removes no other. Recording a reading, summarizing an hour, setting the threshold, and making or removing a correction leave the notes as they were.
-- A valid new correction is refused exactly when it shares a second with another of the same sensor, and neither is a `drop`. The lowest such number is named.
-- A refused or repeated correction changes nothing. A new one gets the next number, from a count that never goes down. Making or removing one changes no other.
+### What's saved
+These are proved:
+- Once a datagram is recorded, every line that counts as `ok` is in the notebook with its value. A valid line is refused only if its sensor has another value for that second.
+- No change alters or removes a saved reading, which is also checked on every save.
+- Adding a note overwrites none, and forgetting one removes no other. Readings, summaries, the threshold and corrections leave the notes alone.
+- A valid new correction is refused exactly when it overlaps another of its sensor, and neither is a `drop`.
+- A refused or repeated correction changes nothing. A new one gets the next number, and making or removing one changes no other.
 
-The proofs take the store's tables on trust, and say nothing about a call that panics. The one about saved summaries starts from an empty notebook, and nothing checks them at run time.
+It's only tested that what's confirmed survives a crash, a power failure or a full disk, that a reading without a time is dated rightly while the disk stalls, and that an earlier release's summaries are made again. Reading datagrams and commands, and wording the replies, are only tested too.
 
-The rest is only tested:
-- Reading datagrams and commands, including which are valid, and wording the replies.
-- Which seconds make up a day, a period or a span, and that `calibrate` stops at the present.
-- What makes a start, and which are needless.
-- The way from the days' totals to a printed page, including adding up several days, the COPs, the fit, the verdict and the warnings about missed restarts and corrections.
-- That a picked day's column is the same beside any day, and the line about how the COP moved.
-- The other rules for heating days, that a day which meets them all is used, and that similar days do get paired and none twice.
-- That a reading without a time gets the second in which it came, even while the disk stalls.
-- That an earlier release's summaries are made again.
-- That what's confirmed survives a crash, a power failure or a full disk.
-
-test/season.py checks the built server against the made-up house's true figures, and test/stall.py holds up its disk, if strace is installed. The server hasn't been tried on a real heat pump.
+### Running the checks
+`stet prove` checks the proofs, and `stet test --scripts` runs the tests. Of those, test/season.py checks the built server against the made-up house's true figures, and test/stall.py holds up its disk, if strace is installed. [NOTES.md](NOTES.md) has the rules that must always hold, and the finer ones that this page leaves out.
